@@ -1,0 +1,65 @@
+// The one continuous timeline, and exact amounts of time on it.
+//
+// The timeline is counted in ticks, which are so short that a nanosecond of every clock is a whole
+// number of them, even while that clock smears. So no conversion has to round.
+
+pub const nanos_per_second: i128 = 1_000_000_000
+pub const nanos_per_day: i128 = 86_400 * nanos_per_second
+
+// This is 3,600 times the least common multiple of 1 to 24, so the seconds in any smear divide it.
+pub const ticks_per_nano = 19_275_223_968_000
+pub const ticks_per_second: i128 = nanos_per_second * ticks_per_nano
+
+// Ticks since 1970-01-01T00:00:00 TAI, up to the start of the year 9999. Stopping there leaves room
+// to write any instant with a four-digit year, whatever a clock's offset.
+pub type Instant = i128 where 0 <= it < 2_932_532 * nanos_per_day * ticks_per_nano
+
+// How many ticks one of a clock's nanoseconds lasts. It's `ticks_per_nano` outside a smear.
+pub type Pace = Int where ticks_per_nano / 2 <= it <= ticks_per_nano * 2
+
+// A part of one nanosecond, which needn't be in lowest terms.
+pub data Fraction { numerator: Int = 0, denominator: Int = 1 } where 0 <= numerator < denominator
+
+// An exact amount of time as a clock counts it. `rest` is added to `nanos`, even a negative one.
+pub data Count { nanos: i128, rest: Fraction = Fraction {} }
+
+pub spec fn is_same_fraction(a: Fraction, b: Fraction) -> Bool {
+  a.numerator * b.denominator == b.numerator * a.denominator
+}
+
+pub spec fn is_same_count(a: Count, b: Count) -> Bool {
+  a.nanos == b.nanos and is_same_fraction(a.rest, b.rest)
+}
+
+// What a clock at this pace counts in that many ticks.
+pub fn Count.of(ticks: i128, pace: Pace = ticks_per_nano) -> Count {
+  claim result.rest.denominator == pace
+  claim result.nanos * pace + result.rest.numerator == ticks
+
+  rest = Fraction { numerator: Int(ticks.floor_mod(pace)), denominator: pace }
+  Count { nanos: ticks.floor_div(pace), rest }
+}
+
+// How many ticks a clock at this pace takes to count this. It's none if they aren't a whole number.
+pub fn Count.ticks(self, pace: Pace = ticks_per_nano) -> i128? {
+  claim if @rest.numerator == 0 { result == @nanos * pace }
+  claim if @rest.denominator == pace { result == @nanos * pace + @rest.numerator }
+  claim if result is some(ticks) {
+    @nanos * pace <= ticks < (@nanos + 1) * pace
+      and (ticks - @nanos * pace) * @rest.denominator == @rest.numerator * pace
+  }
+
+  scaled = i128(@rest.numerator) * pace
+  if scaled % @rest.denominator != 0 { return none }
+  @nanos * pace + scaled / @rest.denominator
+}
+
+pub fn Count.plus(self, nanos: i128) -> Count { Count { nanos: @nanos + nanos, rest: @rest } }
+
+pub proof fn count_survives_ticks(count: Count, pace: Pace) {
+  claim if count.ticks(pace) is some(ticks) { is_same_count(Count.of(ticks, pace), count) }
+}
+
+pub proof fn ticks_survive_count(ticks: i128, pace: Pace) {
+  claim Count.of(ticks, pace).ticks(pace) == ticks
+}
