@@ -14,6 +14,9 @@ pub const ticks_per_second: i128 = nanos_per_second * ticks_per_nano
 // to write any instant with a four-digit year, whatever a clock's offset.
 pub type Instant = i128 where 0 <= it < 2_932_532 * nanos_per_day * ticks_per_nano
 
+// Some 270,000 years either way, which is far more than lies between any instant and any epoch.
+pub type Nanos = i128 where -100_000_000 * nanos_per_day <= it <= 100_000_000 * nanos_per_day
+
 // How many ticks one of a clock's nanoseconds lasts. It's `ticks_per_nano` outside a smear.
 pub type Pace = Int where ticks_per_nano / 2 <= it <= ticks_per_nano * 2
 
