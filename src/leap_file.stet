@@ -1,0 +1,62 @@
+// Reads a leap table in the format of leap-seconds.list, which the IERS publishes.
+import ./leaps { Entry, LeapTable, Offset, TableDay }
+import ./mistakes { Mistake }
+
+const seconds_per_day = 86_400
+const days_from_1900_to_1970 = 25_567
+
+pub fn parse(text: Str) -> LeapTable {
+  var expiry: TableDay? = none, entries = List<(Int, Entry)>()
+  for index, content in text.lines() {
+    line = index + 1
+    if content.trim().strip_prefix("#@") is some(timestamp) {
+      if expiry is not none {
+        fail Mistake { line, message: "the table has a second expiry" }
+      }
+
+      expiry = parse_day(timestamp.trim(), line)
+      continue
+    }
+
+    (fields, _) = content.cut('#')
+    if not fields.is_blank() { entries.push((line, parse_entry(fields, line))) }
+  }
+
+  expiry_day = expiry
+    else fail Mistake { line: none, message: "the table has no expiry line, which starts with #@" }
+  build_table(entries, expiry_day)
+}
+
+// Each entry comes with the number of its line.
+fn build_table(entries: [(Int, Entry)], expiry: TableDay) -> LeapTable {
+  (first_line, first) = entries.first()
+    else fail Mistake { line: none, message: "the table has no entries" }
+  var leaps = LeapTable.new(first, expiry) catch problem {
+    fail Mistake { line: first_line, message: problem.message }
+  }
+
+  for (line, entry) in entries[1..] {
+    leaps.add(entry) catch problem { fail Mistake { line, message: problem.message } }
+  }
+
+  leaps
+}
+
+fn parse_entry(fields: Str, line: Int) -> Entry {
+  [timestamp, difference] = fields.words().list()
+    else fail Mistake { line, message: "expected seconds since 1900, and then TAI-UTC" }
+  day = parse_day(timestamp, line)
+  offset = parse_offset(difference)
+    else fail Mistake { line, message: "TAI-UTC must be a whole number from -9999 to 9999" }
+  Entry { day, offset }
+}
+
+fn parse_offset(text: Str) -> Offset? { Offset.of(try text.to_int()) }
+
+fn parse_day(timestamp: Str, line: Int) -> TableDay {
+  seconds = timestamp.to_int()
+    else fail Mistake { line, message: "expected a whole number of seconds since 1900" }
+  if seconds % seconds_per_day != 0 { fail Mistake { line, message: "{seconds} isn't a midnight" } }
+  TableDay.of(seconds / seconds_per_day - days_from_1900_to_1970)
+    else fail Mistake { line, message: "{seconds} isn't in the years 1972 to 9998" }
+}

@@ -1,0 +1,39 @@
+const published: [u8] = embed "../examples/leap-seconds.list"
+
+fn complaint(text: Str) -> Text {
+  _ = parse(text) catch mistake { return mistake.describe("leaps") }
+  "accepted"
+}
+
+test "the published table has 27 leap seconds" {
+  leaps = parse(published.utf8_lossy())
+  expect leaps.entries.size == 28
+  expect leaps.entries[0] == Entry { day: 730, offset: 10 }
+  expect leaps.entries[27] == Entry { day: 17_167, offset: 37 }
+  expect leaps.expiry == 20_632
+}
+
+test "tabs, CR LF, other comments and an expiry at the end are accepted" {
+  leaps = parse("#$\t1\r\n\r\n2272060800\t10\t# 1 Jan 1972\r\n#@\t2287785600\r\n#h\tab cd")
+  expect leaps.entries == [Entry { day: 730, offset: 10 }]
+  expect leaps.expiry == 912
+}
+
+test complaint {
+  "2272060800 10"                => "leaps: the table has no expiry line, which starts with #@"
+  "#@ 2287785600"                => "leaps: the table has no entries"
+  "#@ 2287785600\n#@ 2287785600" => "leaps:2: the table has a second expiry"
+  "#@ soon"                      => "leaps:1: expected a whole number of seconds since 1900"
+  "#@ 2287785601"                => "leaps:1: 2287785601 isn't a midnight"
+  "86400 10"                     => "leaps:1: 86400 isn't in the years 1972 to 9998"
+  "2272060800"                   => "leaps:1: expected seconds since 1900, and then TAI-UTC"
+  "2272060800 10.5"              => "leaps:1: TAI-UTC must be a whole number from -9999 to 9999"
+  "#@ 2272060800\n2287785600 11" => "leaps:2: this entry is later than the table's expiry"
+}
+
+test "a table with a line missing or out of place is refused" {
+  expect complaint("#@ 3991593600\n2272060800 10\n2303683200 12")
+    == "leaps:3: TAI-UTC must differ from the entry before by exactly one second"
+  expect complaint("#@ 3991593600\n2287785600 11\n2272060800 10")
+    == "leaps:3: this entry isn't later than the one before it"
+}
