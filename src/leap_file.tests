@@ -1,4 +1,4 @@
-const published: [u8] = embed "../examples/leap-seconds.list"
+import ./samples
 
 fn complaint(text: Str) -> Text {
   _ = parse(text) catch mistake { return mistake.describe("leaps") }
@@ -6,7 +6,7 @@ fn complaint(text: Str) -> Text {
 }
 
 test "the published table has 27 leap seconds" {
-  leaps = parse(published.utf8_lossy())
+  leaps = samples.published_leaps()
   expect leaps.entries.size == 28
   expect leaps.entries[0] == Entry { day: 730, offset: 10 }
   expect leaps.entries[27] == Entry { day: 17_167, offset: 37 }

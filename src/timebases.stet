@@ -1,0 +1,116 @@
+// Converts between what a clock reads and the timeline. How a reading is written is in notation.
+import ./leaps { LeapTable }
+import ./timeline { Count, Instant, Nanos, nanos_per_day, nanos_per_second, ticks_per_nano }
+
+// In atomic nanoseconds. It has room for any date with a four-digit year.
+pub type Epoch = i128 where -3_000_000 * nanos_per_day <= it <= 3_000_000 * nanos_per_day
+
+// How a clock keeps time.
+pub type Timebase = utc | atomic_since(Epoch)
+
+// An atomic clock counts from its epoch. Any other counts from 1970, at 86,400 seconds a day, so a
+// time in a minute's sixty-first second has the count of the second before, and `is_leap_second`.
+pub data Reading { count: Count, is_leap_second: Bool = false }
+
+pub table Refusal | message: Str {
+  not_inserted    | "is a sixty-first second, but the leap table inserts none there"
+  removed         | "is in a second that the leap table removes"
+  never_leaps     | "is a sixty-first second, which this scale never has"
+  between_ticks   | "has a fraction of a nanosecond that falls between two ticks of the timeline"
+  before_table    | "is before the leap table begins"
+  too_late        | "is after the year 9998"
+}
+
+// The reading is in the last second that an ordinary day has, or in a leap second after that one.
+pub spec fn Reading.ends_day(self) -> Bool {
+  @count.nanos.floor_mod(nanos_per_day) >= nanos_per_day - nanos_per_second
+}
+
+pub spec fn Reading.day(self) -> Int { @count.nanos.floor_div(nanos_per_day) }
+
+// Nothing earlier can be placed, since it couldn't be written in civil time.
+pub fn first_instant(leaps: LeapTable) -> i128 {
+  leaps.midnight(leaps.entries[0].day) * ticks_per_nano
+}
+
+// The instant at which the clock shows this reading.
+pub fn Timebase.place(self, reading: Reading, leaps: LeapTable) -> Instant {
+  claim if succeeds { result >= first_instant(leaps) }
+
+  // A sixty-first second is accepted where the table inserts one, and nowhere else.
+  claim if reading.is_leap_second and reading.count.rest.numerator == 0 {
+    succeeds == (self is :utc and reading.ends_day() and leaps.lists(reading.day(), 1))
+  }
+
+  claim if reading.is_leap_second and succeeds {
+    self is :utc and reading.ends_day() and leaps.lists(reading.day(), 1)
+  }
+
+  claim if self is :utc and reading.ends_day() and leaps.lists(reading.day(), -1) { fails }
+
+  if reading.is_leap_second and self is not :utc { fail Refusal.never_leaps }
+  if Nanos.of(reading.count.nanos) is none {
+    fail if reading.count.nanos < 0 { Refusal.before_table } else { Refusal.too_late }
+  }
+
+  whole_ticks = match self {
+    :utc => atomic_count_of_utc(reading, leaps).ticks()
+    :atomic_since(epoch) => reading.count.plus(epoch).ticks()
+  }
+
+  ticks = whole_ticks else fail Refusal.between_ticks
+  if ticks < first_instant(leaps) { fail Refusal.before_table }
+  Instant.of(ticks) else fail Refusal.too_late
+}
+
+// What the clock shows at an instant.
+pub fn Timebase.reading_at(self, instant: Instant, leaps: LeapTable) -> Reading {
+  match self {
+    :utc => utc_of_atomic_count(Count.of(instant), leaps)
+    :atomic_since(epoch) => Reading { count: Count.of(instant).plus(-epoch) }
+  }
+}
+
+fn atomic_count_of_utc(reading: Reading, leaps: LeapTable) -> Count {
+  day = Int(reading.count.nanos.floor_div(nanos_per_day))
+  var into_day = reading.count.nanos.floor_mod(nanos_per_day)
+  leap = leaps.leap_ending(day)
+  is_last_second = into_day >= nanos_per_day - nanos_per_second
+  if reading.is_leap_second {
+    if not is_last_second or leap != 1 { fail Refusal.not_inserted }
+    into_day += nanos_per_second
+  } else if is_last_second and leap == -1 {
+    fail Refusal.removed
+  }
+
+  Count { nanos: leaps.midnight(day) + into_day, rest: reading.count.rest }
+}
+
+fn utc_of_atomic_count(count: Count, leaps: LeapTable) -> Reading {
+  day = leaps.day_at(count.nanos)
+  var into_day = count.nanos - leaps.midnight(day)
+  is_leap_second = into_day >= nanos_per_day
+  if is_leap_second { into_day -= nanos_per_second }
+  Reading {
+    count: Count { nanos: day * nanos_per_day + into_day, rest: count.rest },
+    is_leap_second,
+  }
+}
+
+// Every instant has a reading on every clock, which leads back to that same instant.
+pub proof fn instant_survives_reading(timebase: Timebase, instant: Instant, leaps: LeapTable) {
+  require instant >= first_instant(leaps)
+
+  claim timebase.place(timebase.reading_at(instant, leaps), leaps) == instant
+}
+
+// Every reading that's accepted is what its clock shows at the instant where it's placed.
+pub proof fn reading_survives_placing(timebase: Timebase, reading: Reading, leaps: LeapTable) {
+  claim if timebase.place(reading, leaps) returns instant {
+    is_same_reading(timebase.reading_at(instant, leaps), reading)
+  }
+}
+
+pub spec fn is_same_reading(a: Reading, b: Reading) -> Bool {
+  timeline.is_same_count(a.count, b.count) and a.is_leap_second == b.is_leap_second
+}

@@ -1,0 +1,49 @@
+import ./samples { leaps_with_removal, published_leaps }
+import ./timeline { Fraction, ticks_per_second }
+
+const start_of_2017 = 1_483_228_800
+const start_of_2021 = 1_609_459_200
+
+fn at(seconds: Int, is_leap_second: Bool = false) -> Reading {
+  Reading { count: Count { nanos: seconds * nanos_per_second }, is_leap_second }
+}
+
+test "the last minute of 2016 has 61 seconds" {
+  leaps = published_leaps()
+  readings = [at(start_of_2017 - 1), at(start_of_2017 - 1, true), at(start_of_2017)]
+  for index, reading in readings {
+    instant = Timebase.utc.place(reading, leaps)
+    expect instant == (start_of_2017 + 35 + index) * ticks_per_second
+    shown = Timebase.utc.reading_at(instant, leaps)
+    expect shown.count.nanos == reading.count.nanos
+    expect shown.is_leap_second == reading.is_leap_second
+  }
+}
+
+test "no other minute has a sixty-first second" {
+  seconds = start_of_2017 - 1 + each(-86_400, -60, 60, 86_400, 365 * 86_400)
+  expect Timebase.utc.place(at(seconds, true), published_leaps()) fails :not_inserted
+}
+
+test "a removed second doesn't exist" {
+  leaps = leaps_with_removal()
+  expect Timebase.utc.place(at(start_of_2021 - 1), leaps) fails :removed
+  expect Timebase.utc.place(at(start_of_2021 - 1, true), leaps) fails :not_inserted
+  before = Timebase.utc.place(at(start_of_2021 - 2), leaps)
+  expect Timebase.utc.place(at(start_of_2021), leaps) - before == ticks_per_second
+}
+
+test "an atomic clock counts straight from its epoch" {
+  timebase = Timebase.atomic_since(start_of_2017 * nanos_per_second)
+  expect timebase.place(at(-5), published_leaps()) == (start_of_2017 - 5) * ticks_per_second
+  expect timebase.place(at(59, true), published_leaps()) fails :never_leaps
+}
+
+test "a reading that isn't on the timeline is refused" {
+  leaps = published_leaps()
+  timebase = each(Timebase.utc, Timebase.atomic_since(0))
+  expect timebase.place(at(each(730 * 86_400 - 1, -1, Int.min_value())), leaps) fails :before_table
+  expect timebase.place(at(each(2_932_532 * 86_400, Int.max_value())), leaps) fails :too_late
+  count = Count { ..at(start_of_2017).count, rest: Fraction { numerator: 1, denominator: 29 } }
+  expect timebase.place(Reading { count }, leaps) fails :between_ticks
+}
