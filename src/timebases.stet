@@ -1,12 +1,13 @@
 // Converts between what a clock reads and the timeline. How a reading is written is in notation.
 import ./leaps { LeapTable }
+import ./smears { Smear }
 import ./timeline { Count, Instant, Nanos, nanos_per_day, nanos_per_second, ticks_per_nano }
 
 // In atomic nanoseconds. It has room for any date with a four-digit year.
 pub type Epoch = i128 where -3_000_000 * nanos_per_day <= it <= 3_000_000 * nanos_per_day
 
 // How a clock keeps time.
-pub type Timebase = utc | atomic_since(Epoch)
+pub type Timebase = utc | smeared(Smear) | atomic_since(Epoch)
 
 // An atomic clock counts from its epoch. Any other counts from 1970, at 86,400 seconds a day, so a
 // time in a minute's sixty-first second has the count of the second before, and `is_leap_second`.
@@ -55,6 +56,7 @@ pub fn Timebase.place(self, reading: Reading, leaps: LeapTable) -> Instant {
 
   whole_ticks = match self {
     :utc => atomic_count_of_utc(reading, leaps).ticks()
+    :smeared(smear) => smear.ticks_at(reading.count, leaps)
     :atomic_since(epoch) => reading.count.plus(epoch).ticks()
   }
 
@@ -67,6 +69,7 @@ pub fn Timebase.place(self, reading: Reading, leaps: LeapTable) -> Instant {
 pub fn Timebase.reading_at(self, instant: Instant, leaps: LeapTable) -> Reading {
   match self {
     :utc => utc_of_atomic_count(Count.of(instant), leaps)
+    :smeared(smear) => Reading { count: smear.count_at(instant, leaps) }
     :atomic_since(epoch) => Reading { count: Count.of(instant).plus(-epoch) }
   }
 }
@@ -102,12 +105,18 @@ pub proof fn instant_survives_reading(timebase: Timebase, instant: Instant, leap
   require instant >= first_instant(leaps)
 
   claim timebase.place(timebase.reading_at(instant, leaps), leaps) == instant
+
+  if timebase is :smeared(smear) { smears.instant_survives_smear(smear, instant, leaps) }
 }
 
 // Every reading that's accepted is what its clock shows at the instant where it's placed.
 pub proof fn reading_survives_placing(timebase: Timebase, reading: Reading, leaps: LeapTable) {
   claim if timebase.place(reading, leaps) returns instant {
     is_same_reading(timebase.reading_at(instant, leaps), reading)
+  }
+
+  if timebase is :smeared(smear) and Nanos.of(reading.count.nanos) is not none {
+    smears.count_survives_smear(smear, reading.count, leaps)
   }
 }
 

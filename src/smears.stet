@@ -1,0 +1,99 @@
+// A clock that has no leap seconds, but runs evenly slow or fast for some hours around each.
+//
+// Its time is divided into cycles of one day, each of which begins where a smear would. A cycle
+// lasts as long as the UTC day whose leap it absorbs, and begins a fixed delay after that day does.
+import ./leaps { Leap, LeapTable }
+import ./timeline {
+  Count, Instant, Nanos, Pace, nanos_per_day, nanos_per_second, ticks_per_nano, ticks_per_second,
+}
+
+const seconds_per_hour = 3600
+
+// A longer smear could run into the next day's.
+pub type Hours = Int where 1 <= it <= 24
+
+// It begins `lead_seconds` before midnight UTC. Both lengths are as the smeared clock counts them.
+pub data Smear { hours: Hours, lead_seconds: Int }
+  where 0 <= lead_seconds <= hours * seconds_per_hour
+
+fn Smear.seconds(self) -> Int { @hours * seconds_per_hour }
+fn Smear.nanos(self) -> i128 { @seconds() * nanos_per_second }
+fn Smear.delay_nanos(self) -> i128 { nanos_per_day - @lead_seconds * nanos_per_second }
+
+fn Smear.pace(self, leap: Leap) -> Pace {
+  // The smear absorbs exactly the leap, with nothing left over from the division.
+  claim result * @seconds() == ticks_per_nano * (@seconds() + leap) by { cases @hours }
+
+  ticks_per_nano + leap * (ticks_per_nano / @seconds())
+}
+
+// The ticks at which the clock shows `count`, or none if that's between two ticks.
+pub fn Smear.ticks_at(self, count: Count, leaps: LeapTable) -> i128? {
+  require Nanos.of(count.nanos) is not none
+
+  delayed = count.nanos - @delay_nanos()
+  day = Int(delayed.floor_div(nanos_per_day))
+  into_cycle = Count { nanos: delayed.floor_mod(nanos_per_day), rest: count.rest }
+  elapsed = try @ticks_into_cycle(into_cycle, leaps.leap_ending(day))
+  (leaps.midnight(day) + @delay_nanos()) * ticks_per_nano + elapsed
+}
+
+// What the clock shows at an instant.
+pub fn Smear.count_at(self, instant: Instant, leaps: LeapTable) -> Count {
+  delayed = instant - @delay_nanos() * ticks_per_nano
+  day = leaps.day_at(delayed.floor_div(ticks_per_nano))
+  elapsed = delayed - leaps.midnight(day) * ticks_per_nano
+  @count_into_cycle(elapsed, leaps.leap_ending(day)).plus(day * nanos_per_day + @delay_nanos())
+}
+
+fn Smear.ticks_into_cycle(self, count: Count, leap: Leap) -> i128? {
+  if count.nanos < @nanos() { return count.ticks(@pace(leap)) }
+  (try count.ticks()) + leap * ticks_per_second
+}
+
+fn Smear.count_into_cycle(self, ticks: i128, leap: Leap) -> Count {
+  if ticks < (@seconds() + leap) * ticks_per_second { return Count.of(ticks, @pace(leap)) }
+  Count.of(ticks - leap * ticks_per_second)
+}
+
+proof fn ticks_survive_cycle(smear: Smear, ticks: i128, leap: Leap) {
+  require 0 <= ticks < (86_400 + leap) * ticks_per_second
+
+  claim 0 <= smear.count_into_cycle(ticks, leap).nanos < nanos_per_day
+  claim smear.ticks_into_cycle(smear.count_into_cycle(ticks, leap), leap) == ticks
+}
+
+proof fn count_survives_cycle(smear: Smear, count: Count, leap: Leap) {
+  require 0 <= count.nanos < nanos_per_day
+
+  claim if smear.ticks_into_cycle(count, leap) is some(ticks) {
+    0 <= ticks < (86_400 + leap) * ticks_per_second
+      and timeline.is_same_count(smear.count_into_cycle(ticks, leap), count)
+  }
+}
+
+pub proof fn instant_survives_smear(smear: Smear, instant: Instant, leaps: LeapTable) {
+  claim Nanos.of(smear.count_at(instant, leaps).nanos) is not none
+  claim smear.ticks_at(smear.count_at(instant, leaps), leaps) == instant
+
+  delayed = instant - smear.delay_nanos() * ticks_per_nano
+  day = leaps.day_at(delayed.floor_div(ticks_per_nano))
+  ticks_survive_cycle(smear, delayed - leaps.midnight(day) * ticks_per_nano, leaps.leap_ending(day))
+}
+
+pub proof fn count_survives_smear(smear: Smear, count: Count, leaps: LeapTable) {
+  require Nanos.of(count.nanos) is not none
+
+  claim if smear.ticks_at(count, leaps) is some(ticks) and Instant.of(ticks) is some(instant) {
+    timeline.is_same_count(smear.count_at(instant, leaps), count)
+  }
+
+  delayed = count.nanos - smear.delay_nanos()
+  day = delayed.floor_div(nanos_per_day)
+  into_cycle = Count { nanos: delayed.floor_mod(nanos_per_day), rest: count.rest }
+  count_survives_cycle(smear, into_cycle, leaps.leap_ending(day))
+  if smear.ticks_at(count, leaps) is some(ticks) and Instant.of(ticks) is some(instant) {
+    prove leaps.day_at((instant - smear.delay_nanos() * ticks_per_nano).floor_div(ticks_per_nano))
+      == day
+  }
+}
