@@ -16,6 +16,7 @@ pub data Entry { day: TableDay, offset: Offset }
 
 pub type LeapTable { pub readonly entries: List<Entry>, pub readonly expiry: TableDay }
   claim @entries.size > 0
+  claim every entry in @entries { entry.day <= @expiry }
   claim every j in 0..@entries.size {
     every i in 0..j { @entries[i].day < @entries[j].day }
   }
@@ -82,4 +83,16 @@ pub fn LeapTable.day_at(self, atomic_nanos: Nanos) -> Int {
   if atomic_nanos < @midnight(day) { return day - 1 }
   if atomic_nanos >= @midnight(day + 1) { return day + 1 }
   day
+}
+
+// This table has the earlier one's entries, and only adds leaps that come after its expiry.
+pub spec fn LeapTable.continues(self, earlier: LeapTable) -> Bool {
+  earlier.entries.is_prefix_of(@entries)
+    and every i in earlier.entries.size..@entries.size { @entries[i].day > earlier.expiry }
+}
+
+pub proof fn offset_stays(earlier: LeapTable, later: LeapTable, day: i128) {
+  require later.continues(earlier), day <= earlier.expiry
+
+  claim later.offset_on(day) == earlier.offset_on(day)
 }

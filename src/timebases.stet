@@ -1,5 +1,5 @@
 // Converts between what a clock reads and the timeline. How a reading is written is in notation.
-import ./leaps { LeapTable }
+import ./leaps { LeapTable, offset_stays }
 import ./smears { Smear }
 import ./timeline { Count, Instant, Nanos, nanos_per_day, nanos_per_second, ticks_per_nano }
 
@@ -74,6 +74,20 @@ pub fn Timebase.reading_at(self, instant: Instant, leaps: LeapTable) -> Reading 
   }
 }
 
+// Whether what the clock shows at this instant depends on leap seconds that aren't yet announced.
+pub fn Timebase.is_provisional(self, instant: Instant, leaps: LeapTable) -> Bool {
+  claim if self is :atomic_since(_) { not result }
+  claim if self is :utc {
+    result == (@reading_at(instant, leaps).count.nanos >= leaps.expiry * nanos_per_day)
+  }
+
+  match self {
+    // The first unknown leap is a day after the expiry or more, so its smear can't begin before it.
+    :utc | :smeared(_) => instant >= leaps.midnight(leaps.expiry) * ticks_per_nano
+    :atomic_since(_) => false
+  }
+}
+
 fn atomic_count_of_utc(reading: Reading, leaps: LeapTable) -> Count {
   day = Int(reading.count.nanos.floor_div(nanos_per_day))
   var into_day = reading.count.nanos.floor_mod(nanos_per_day)
@@ -117,6 +131,25 @@ pub proof fn reading_survives_placing(timebase: Timebase, reading: Reading, leap
 
   if timebase is :smeared(smear) and Nanos.of(reading.count.nanos) is not none {
     smears.count_survives_smear(smear, reading.count, leaps)
+  }
+}
+
+// A time that isn't provisional is the same under any table that comes out later.
+pub proof fn settled_reading_stays(
+  timebase: Timebase,
+  instant: Instant,
+  leaps: LeapTable,
+  later: LeapTable,
+) {
+  require later.continues(leaps)
+  require not timebase.is_provisional(instant, leaps)
+
+  claim timebase.reading_at(instant, later) == timebase.reading_at(instant, leaps)
+
+  prove every day: i128 {
+    if day <= leaps.expiry { later.offset_on(day) == leaps.offset_on(day) }
+  } by {
+    offset_stays(leaps, later, day)
   }
 }
 

@@ -47,3 +47,12 @@ test "a reading that isn't on the timeline is refused" {
   count = Count { ..at(start_of_2017).count, rest: Fraction { numerator: 1, denominator: 29 } }
   expect timebase.place(Reading { count }, leaps) fails :between_ticks
 }
+
+test "civil and smeared times are provisional from the expiry on, and atomic ones never are" {
+  leaps = published_leaps()
+  expiry = (20_632 * 86_400 + 37) * ticks_per_second
+  civil = each(Timebase.utc, Timebase.smeared(Smear { hours: 24, lead_seconds: 86_400 }))
+  expect not civil.is_provisional(expiry - 1, leaps)
+  expect civil.is_provisional(expiry, leaps)
+  expect not Timebase.atomic_since(0).is_provisional(expiry, leaps)
+}
