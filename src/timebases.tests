@@ -56,3 +56,56 @@ test "civil and smeared times are provisional from the expiry on, and atomic one
   expect civil.is_provisional(expiry, leaps)
   expect not Timebase.atomic_since(0).is_provisional(expiry, leaps)
 }
+
+// A table whose days from `first_day` on end with these leaps, so that some come back to back.
+type Week = [leaps.Leap; 7]
+type SecondOfDay = Int where 0 <= it < 86_400
+const first_day = 10_000
+
+fn table_of(week: Week) -> LeapTable {
+  var built = LeapTable.new(leaps.Entry { day: 730, offset: 10 }, 20_000), offset = 10
+  for index, leap in week {
+    offset += leap
+    if leap != 0 {
+      built.add(leaps.Entry { day: first_day + index + 1, offset })
+    }
+  }
+
+  built
+}
+
+// The model adds up how much of each leap a clock has taken in. UTC takes it all at midnight.
+fn model_ticks(nanos: i128, week: Week, smear: Smear?) -> i128 {
+  var ticks = (nanos + 10_000_000_000) * ticks_per_nano
+  for index, leap in week {
+    past_midnight = nanos - i128(first_day + index + 1) * 86_400_000_000_000
+    if smear is some(shape) {
+      seconds = shape.hours * 3600
+      done = (past_midnight + shape.lead_seconds * 1_000_000_000).clamp(0, seconds * 1_000_000_000)
+      ticks += leap * done * ticks_per_nano / seconds
+    } else if past_midnight >= 0 {
+      ticks += leap * ticks_per_second
+    }
+  }
+
+  ticks
+}
+
+test "readings are placed where a plain sum of the leaps puts them" (
+  week: Week,
+  smear: Smear?,
+  second: SecondOfDay,
+  nanos: u32,
+) {
+  timebase = if smear is some(shape) { Timebase.smeared(shape) } else { Timebase.utc }
+  known = table_of(week)
+  for index, leap in week {
+    into_day = second * nanos_per_second + Int(nanos) % 1_000_000_000
+    count = Count { nanos: (first_day + index) * nanos_per_day + into_day }
+    if smear is none and leap == -1 and second == 86_399 {
+      expect timebase.place(Reading { count }, known) fails :removed
+    } else {
+      expect timebase.place(Reading { count }, known) == model_ticks(count.nanos, week, smear)
+    }
+  }
+}
