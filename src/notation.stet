@@ -1,5 +1,5 @@
 // How times are written. Every notation ends with seconds, which may have up to nine decimals and
-// then a fraction of a nanosecond, as in 59.500005786+82814/86401ns. No time is ever rounded.
+// then a fraction of a nanosecond, as in 59.500005786+83814/86401ns. No time is ever rounded.
 import time
 import ./timebases { Reading }
 import ./timeline { Count, Fraction, nanos_per_day, nanos_per_second }

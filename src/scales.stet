@@ -1,0 +1,129 @@
+// A time scale is a way to keep time together with a way to write it.
+import time
+import ./leaps { LeapTable }
+import ./notation { Notation }
+import ./smears { Hours, Smear }
+import ./timebases { Epoch, Timebase }
+import ./timeline { Count, Instant }
+
+const nanos_per_second = 1_000_000_000
+const seconds_per_hour = 3600
+
+pub data Scale { name: Text, definition: Text, timebase: Timebase, notation: Notation }
+
+// Why a time or a definition can't be used.
+pub data Invalid { message: Text }
+
+// Reads a definition, such as "weeks epoch 1980-01-06T00:00:00 UTC", that's been split into words.
+pub fn Scale.define(name: Str, words: [Str], leaps: LeapTable) -> Scale {
+  (timebase, notation) = match words {
+    ["civil", ..] => (Timebase.utc, parse_zone(words[1..]))
+    ["smeared", "before", before, "after", after, ..] =>
+      (Timebase.smeared(parse_smear(before, after)), parse_zone(words[5..]))
+    ["atomic", "epoch", epoch, basis] =>
+      (Timebase.atomic_since(parse_epoch(epoch, basis, leaps)), Notation.seconds)
+    ["weeks", "epoch", epoch, basis] =>
+      (Timebase.atomic_since(parse_epoch(epoch, basis, leaps)), Notation.weeks)
+    else => fail Invalid {
+      message: "expected 'civil', 'smeared before LENGTH after LENGTH', "
+        + "'atomic epoch TIME UTC|TAI' or 'weeks epoch TIME UTC|TAI'",
+    }
+  }
+
+  Scale { name, definition: words.join(" "), timebase, notation }
+}
+
+pub fn Scale.read(self, text: Str, leaps: LeapTable) -> Instant {
+  reading = @notation.parse(text)
+    else fail Invalid { message: "'{text}' isn't {@notation.expected()}" }
+  @timebase.place(reading, leaps) catch refusal {
+    fail Invalid { message: "'{text}' {refusal.message}" }
+  }
+}
+
+pub fn Scale.write(self, instant: Instant, leaps: LeapTable) -> Text {
+  @notation.format(@timebase.reading_at(instant, leaps))
+}
+
+// Whether a leap second that isn't yet announced could change a time that was given in `source`
+// and is shown in this scale.
+pub fn Scale.is_provisional(self, instant: Instant, source: Scale, leaps: LeapTable) -> Bool {
+  @timebase.is_provisional(instant, leaps) or source.timebase.is_provisional(instant, leaps)
+}
+
+// Writes a time that was given in `source`, and marks it if it's provisional.
+pub fn Scale.show(self, instant: Instant, source: Scale, leaps: LeapTable) -> Text {
+  mark = if @is_provisional(instant, source, leaps) { " (provisional)" } else { "" }
+  "{@write(instant, leaps)}{mark}"
+}
+
+// Reads a length of time such as 90s or 1h30m, in nanoseconds.
+pub fn parse_length(text: Str) -> Int {
+  claim if succeeds { result >= 0 }
+
+  invalid = Invalid { message: "'{text}' isn't a length of time such as 90s or 1h30m" }
+  length = time.NanoDuration.parse(text) catch _ { fail invalid }
+  if length.ns < 0 { fail invalid }
+  length.ns
+}
+
+fn parse_zone(words: [Str]) -> Notation {
+  if words.is_empty() { return :calendar(0) }
+  if words is ["offset", text] and parse_offset(text) is some(offset) { return :calendar(offset) }
+  fail Invalid { message: "expected the line to end, or an offset such as 'offset +09:00'" }
+}
+
+fn parse_offset(text: Str) -> time.Offset? {
+  is_west = text.starts_with("-")
+  digits = try text.strip_prefix(if is_west { "-" } else { "+" })
+  if digits.size != "HH:MM".size { return none }
+  clock = try time.TimeOfDay.parse(digits)
+  minutes = clock.hour * 60 + clock.minute
+  if is_west { -minutes } else { minutes }
+}
+
+fn parse_smear(before: Str, after: Str) -> Smear {
+  smear_of(parse_length(before), parse_length(after)) else fail Invalid {
+    message: "a smear's two parts must be whole seconds, and add up to 1 to 24 whole hours",
+  }
+}
+
+fn smear_of(before_nanos: Int, after_nanos: Int) -> Smear? {
+  require before_nanos >= 0, after_nanos >= 0
+
+  if before_nanos % nanos_per_second != 0 or after_nanos % nanos_per_second != 0 { return none }
+  lead_seconds = before_nanos / nanos_per_second
+  seconds = lead_seconds + after_nanos / nanos_per_second
+  if seconds % seconds_per_hour != 0 { return none }
+  Smear { hours: try Hours.of(seconds / seconds_per_hour), lead_seconds }
+}
+
+fn parse_epoch(text: Str, basis: Str, leaps: LeapTable) -> Epoch {
+  calendar = Notation.calendar(0)
+  reading = calendar.parse(text) else fail bad_epoch(text, "isn't {calendar.expected()}")
+  if reading.count.rest.numerator != 0 { fail bad_epoch(text, "isn't a whole nanosecond") }
+  nanos = match basis {
+    "TAI" if reading.is_leap_second =>
+      fail bad_epoch(text, "has a leap second, which TAI never has")
+    "TAI" => reading.count.nanos
+    "UTC" => {
+      instant = Timebase.utc.place(reading, leaps) catch refusal {
+        fail bad_epoch(text, refusal.message)
+      }
+
+      // Otherwise every time in this scale would be provisional.
+      if Timebase.utc.is_provisional(instant, leaps) {
+        fail bad_epoch(text, "is beyond the leap table's expiry, so it has to be given in TAI")
+      }
+
+      Count.of(instant).nanos
+    }
+    else => fail bad_epoch(text, "must be followed by UTC or TAI")
+  }
+
+  Epoch.of(nanos) else panic("an epoch has a four-digit year")
+}
+
+fn bad_epoch(text: Str, problem: Str) -> Invalid {
+  Invalid { message: "the epoch '{text}' {problem}" }
+}
