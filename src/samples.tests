@@ -1,8 +1,10 @@
 // Inputs that the tests of several modules share.
 import ./leap_file
 import ./leaps { LeapTable }
+import ./network { Network }
 
 pub const published_file: [u8] = embed "../examples/leap-seconds.list"
+pub const network_file: [u8] = embed "../examples/network.txt"
 
 // Its last leap second ends 2016, and it expires on 2026-06-28.
 pub fn published_leaps() -> LeapTable { leap_file.parse(published_file.utf8_lossy()) }
@@ -11,3 +13,5 @@ pub fn published_leaps() -> LeapTable { leap_file.parse(published_file.utf8_loss
 pub fn leaps_with_removal() -> LeapTable {
   leap_file.parse("{published_file.utf8_lossy()}3818448000 36\n")
 }
+
+pub fn sample_network() -> Network { network.parse(network_file.utf8_lossy(), published_leaps()) }

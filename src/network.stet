@@ -1,0 +1,58 @@
+// Reads the network file, which defines the scales, the stations and the antennas, one to a line.
+import ./leaps { LeapTable }
+import ./mistakes { Mistake }
+import ./scales { Invalid, Scale, parse_length }
+import ./timeline { ticks_per_nano }
+
+// The least time that an antenna needs between two contacts, in ticks.
+pub type Turnaround = i128 where 0 <= it <= i128(Int.max_value()) * ticks_per_nano
+
+// Each map is by name, and in the file's order.
+pub type Network {
+  pub readonly scales: Map<Text, Scale> = Map(),
+  pub readonly stations: Map<Text, Scale> = Map(),
+  pub readonly antennas: Map<Text, Turnaround> = Map(),
+}
+
+pub fn parse(text: Str, leaps: LeapTable) -> Network {
+  var network = Network {}
+  for index, line in text.lines() {
+    network.define(line.cut('#').0.words().list(), leaps) catch invalid {
+      fail Mistake { line: index + 1, message: invalid.message }
+    }
+  }
+
+  network
+}
+
+// Whether the text can go on a sheet without disturbing the terminal or the lines around it.
+pub fn is_printable(text: Str) -> Bool { not text.char_list().any(c => c.is_unsafe_to_print()) }
+
+fn Network.define(edit self, words: [Str], leaps: LeapTable) {
+  if not words.all(is_printable) { fail Invalid { message: "the line has a control character" } }
+  match words {
+    [] => {}
+    ["scale", name, ..] => {
+      if @scales.has(name) { fail defined_twice("scale", name) }
+      @scales[name] = Scale.define(name, words[2..], leaps)
+    }
+    ["station", name, "scale", scale_name] => {
+      if @stations.has(name) { fail defined_twice("station", name) }
+      scale = @scales.get(scale_name)
+        else fail Invalid { message: "no scale '{scale_name}' is defined above this line" }
+      @stations[name] = scale
+    }
+    ["antenna", name, "turnaround", length] => {
+      if @antennas.has(name) { fail defined_twice("antenna", name) }
+      @antennas[name] = i128(parse_length(length)) * ticks_per_nano
+    }
+    else => fail Invalid {
+      message: "expected 'scale NAME DEFINITION', 'station NAME scale SCALE' "
+        + "or 'antenna NAME turnaround LENGTH'",
+    }
+  }
+}
+
+fn defined_twice(kind: Str, name: Str) -> Invalid {
+  Invalid { message: "the {kind} '{name}' is already defined" }
+}
