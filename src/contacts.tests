@@ -1,0 +1,71 @@
+import ./samples { published_leaps, sample_network }
+import ./timeline { ticks_per_second }
+
+const header = "station,antenna,satellite,start,end\n"
+
+fn complaints(text: Str) -> List<Text> {
+  leaps = published_leaps()
+  definitions = sample_network()
+  _ = parse(text, definitions, leaps) catch rejected {
+    return rejected.mistakes.map(mistake => mistake.describe("in"))
+  }
+
+  []
+}
+
+test "each row is read in its station's scale" {
+  rows = "Kiruna,South,AQUA,2016-12-31T23:59:60,2017-01-01T00:00:01\n"
+    + "Canberra,South,AQUA,1930:17,1930:19\n"
+    + "Goldstone,South,AQUA,1861920036,1861920038\n"
+  start = 1_483_228_836 * ticks_per_second
+  expect parse(header + rows, sample_network(), published_leaps())
+    == [0, 2, 1].map(station => Contact {
+      station,
+      antenna: 1,
+      turnaround: 90 * ticks_per_second,
+      satellite: "AQUA",
+      start,
+      end: start + 2 * ticks_per_second,
+    })
+}
+
+test "columns are found by name, and others are ignored" {
+  text =
+    "End, Start, Note, Satellite, Antenna, Station\r\n1930:9, 1930:1,,\"A, B\", North, Canberra"
+  [contact] = parse(text, sample_network(), published_leaps()) else panic("there's one row")
+  expect contact.satellite == "A, B" and contact.end - contact.start == 8 * ticks_per_second
+}
+
+test "every bad row is reported" {
+  rows = [
+    "Perth,North,AQUA,1930:0,1930:1",
+    "Canberra,East,AQUA,1930:0,1930:1",
+    "Canberra,North,AQUA,1930:0,1930:1",
+    "Canberra,North,,1930:0,1930:1",
+    "Canberra,North,AQUA,1930:1,1930:1",
+    "Canberra,North,AQUA,1930:0,2017-01-01T00:00:00",
+    "Canberra,North,\"A\nB\",1930:0,1930:1",
+    "Canberra,North",
+  ]
+
+  expect complaints(header + rows.join("\n")) == [
+    "in:2: the network has no station 'Perth'",
+    "in:3: the network has no antenna 'East'",
+    "in:5: the satellite's name is empty, or has a control character",
+    "in:6: the contact doesn't end after it starts",
+    "in:7: '2017-01-01T00:00:00' isn't a week and under 604800 seconds, such as 1930:16.5",
+    "in:8: the satellite's name is empty, or has a control character",
+    "in:10: a row has a different number of cells than the header",
+  ]
+}
+
+test "a file needs its header, but may have no rows" {
+  expect complaints(header) == []
+  expect complaints(each("", "Canberra,North,AQUA,1930:0,1930:1"))
+    == ["in: the header has no column 'station'"]
+}
+
+test "two columns can't have the same name" {
+  expect complaints("station,antenna,satellite,start,end,End\n")
+    == ["in:1: two columns have the same name"]
+}
