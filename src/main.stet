@@ -2,10 +2,13 @@
 import cli
 import io
 import system
+import ./conflicts { Schedule }
+import ./contacts { Contact }
 import ./leap_file
 import ./leaps { LeapTable }
 import ./network { Network }
 import ./scales { Scale }
+import ./sheets { Report }
 
 // Reconciles satellite contact schedules that are written in different time scales.
 data Options {
@@ -15,8 +18,10 @@ data Options {
 }
 
 type Command =
+  | check(files: Files)                // print each station's sheet, from CSV files of contacts
   | convert(times: Times, Conversion)  // write times in another scale
 
+type Files = List<cli.File> where it.size > 0
 type Times = List<Text> where it.size > 0
 
 data Conversion {
@@ -29,6 +34,7 @@ Conversion is cli.Cli { from as "--from SCALE", to as "--to SCALE" }
 
 table Outcome | exit_code: u8 {
   clear       | 0
+  conflicts   | 1
   bad_input   | 2
   output_lost | 3
 }
@@ -53,6 +59,29 @@ fn read_network(file: cli.File, leaps: LeapTable) -> Network {
   network.parse(text, leaps) catch mistake { fail bad_input(mistake.describe(file.text())) }
 }
 
+// Goes through all the files before it fails, so that one run shows every mistake.
+fn read_contacts(files: [cli.File], definitions: Network, leaps: LeapTable) -> List<Contact> {
+  var all = List<Contact>(), messages = List<Text>()
+  for file in files {
+    all.append(contacts.parse(read_file(file), definitions, leaps)) catch failure {
+      match failure {
+        BadInput(bad) => messages.extend(bad.messages)
+        contacts.Rejected(rejected) =>
+          messages.append(rejected.mistakes.map(mistake => mistake.describe(file.text())))
+      }
+    }
+  }
+
+  if not messages.is_empty() { fail BadInput { messages } }
+  all
+}
+
+fn check(files: [cli.File], definitions: Network, leaps: LeapTable) -> Outcome {
+  schedule = Schedule.of(read_contacts(files, definitions, leaps))
+  io.with_stdout(add => Report { schedule, definitions, leaps }.write(add))
+  if schedule.conflicts.is_empty() { :clear } else { :conflicts }
+}
+
 fn find_scale(definitions: Network, name: Str) -> Scale {
   definitions.scales.get(name) else fail bad_input("the network has no scale '{name}'")
 }
@@ -70,6 +99,7 @@ fn run(options: Options) -> Outcome {
   leaps = read_leaps(options.leaps)
   definitions = read_network(options.network, leaps)
   match options.command {
+    :check(files) => check(files, definitions, leaps)
     :convert(times, conversion) => {
       source = find_scale(definitions, conversion.from)
       convert(times, source, find_scale(definitions, conversion.to), leaps)

@@ -23,7 +23,7 @@ pub fn Report.write<E>(self, add: fn([u8]) fails E) {
       continue
     }
 
-    rows = [heading] + positions.map(at => @row(at, rivals[at].is_empty()))
+    rows = [copy heading] + positions.map(at => @row(at, rivals[at].is_empty()))
     aligned = unicode.format_table(rows, [])
     lines = aligned.lines()
     add("  {lines[0]}\n")

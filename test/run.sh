@@ -21,6 +21,16 @@ expect_text() {
 examples=$(dirname "$0")/../examples
 passes() { "$PROGRAM" --leaps "$examples/leap-seconds.list" --network "$examples/network.txt" "$@"; }
 
+expect_exit 1 passes check "$examples/contacts.csv"
+diff "$examples/sheets.txt" out
+
+# Sheets that were lost mustn't pass for a verdict.
+if [ -w /dev/full ]; then
+  to_full_disk() { "$@" > /dev/full; }
+  expect_exit 3 to_full_disk passes check "$examples/contacts.csv"
+  expect_text err 'the output is incomplete'
+fi
+
 expect_exit 0 passes convert --from utc --to cloud 2016-12-31T23:59:60
 expect_exit 0 passes convert --from cloud --to utc "$(cat out)"
 echo 2016-12-31T23:59:60 | diff - out
