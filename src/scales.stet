@@ -8,6 +8,7 @@ import ./timeline { Count, Instant }
 
 const nanos_per_second = 1_000_000_000
 const seconds_per_hour = 3600
+const provisional_mark = " (provisional)"
 
 pub data Scale { name: Text, definition: Text, timebase: Timebase, notation: Notation }
 
@@ -33,8 +34,9 @@ pub fn Scale.define(name: Str, words: [Str], leaps: LeapTable) -> Scale {
   Scale { name, definition: words.join(" "), timebase, notation }
 }
 
+// Reads anything that `show` writes. A mark is ignored, since the leap table decides that.
 pub fn Scale.read(self, text: Str, leaps: LeapTable) -> Instant {
-  reading = @notation.parse(text)
+  reading = @notation.parse(text.trim_suffix(provisional_mark))
     else fail Invalid { message: "'{text}' isn't {@notation.expected()}" }
   @timebase.place(reading, leaps) catch refusal {
     fail Invalid { message: "'{text}' {refusal.message}" }
@@ -53,7 +55,7 @@ pub fn Scale.is_provisional(self, instant: Instant, source: Scale, leaps: LeapTa
 
 // Writes a time that was given in `source`, and marks it if it's provisional.
 pub fn Scale.show(self, instant: Instant, source: Scale, leaps: LeapTable) -> Text {
-  mark = if @is_provisional(instant, source, leaps) { " (provisional)" } else { "" }
+  mark = if @is_provisional(instant, source, leaps) { provisional_mark } else { "" }
   "{@write(instant, leaps)}{mark}"
 }
 

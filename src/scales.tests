@@ -58,6 +58,11 @@ test "a time is provisional if it's beyond the expiry, and either scale is civil
   expect convert("2425:18", :gps, :tai) == "2161296037"
 }
 
+test "a provisional time converts back as it was printed" {
+  expect convert(convert("2027-01-07T12:00:00", :utc, :gps), :gps, :utc)
+    == "2027-01-07T12:00:00 (provisional)"
+}
+
 test "a definition that can't be used is refused" {
   expect complaint(each("", "solar", "atomic", "smeared 24h")).starts_with("expected 'civil'")
   expect complaint("civil offset {each("9", "09:00", "+24:00", "+09:00:30", "+09:00 x")}")
