@@ -47,6 +47,7 @@ pub type Schedule { pub readonly contacts: List<Contact>, pub readonly conflicts
   claim miss_none(@conflicts, @contacts, @contacts.size)
 
 pub fn Schedule.of(take contacts: List<Contact>) -> Schedule {
+  claim never panics
   claim is_permutation(result.contacts, old contacts)
 
   contacts.sort_by(contact => (contact.antenna, contact.start))

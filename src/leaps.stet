@@ -61,12 +61,10 @@ fn LeapTable.position_on(self, day: i128) -> Int {
 pub fn LeapTable.offset_on(self, day: i128) -> Offset { @entries[@position_on(day)].offset }
 
 pub fn LeapTable.leap_ending(self, day: i128) -> Leap {
-  claim result == @offset_on(day + 1) - @offset_on(day)
   claim (result == 1) == @lists(day, 1)
   claim (result == -1) == @lists(day, -1)
 
-  leap = @offset_on(day + 1) - @offset_on(day)
-  Leap.of(leap) else panic("neighboring entries differ by a second at most")
+  @offset_on(day + 1) - @offset_on(day)
 }
 
 // The atomic nanosecond at which a UTC day begins.

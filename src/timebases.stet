@@ -36,7 +36,18 @@ pub fn first_instant(leaps: LeapTable) -> i128 {
 
 // The instant at which the clock shows this reading.
 pub fn Timebase.place(self, reading: Reading, leaps: LeapTable) -> Instant {
+  claim never panics
   claim if succeeds { result >= first_instant(leaps) }
+
+  // UTC is behind atomic time by the table's offset, and an atomic clock by its epoch.
+  claim if succeeds and self is :utc and not reading.is_leap_second {
+    result / ticks_per_nano
+      == reading.count.nanos + leaps.offset_on(reading.day()) * nanos_per_second
+  }
+
+  claim if succeeds and self is :atomic_since(epoch) {
+    result / ticks_per_nano == reading.count.nanos + epoch
+  }
 
   // A sixty-first second is accepted where the table inserts one, and nowhere else.
   claim if reading.is_leap_second and reading.count.rest.numerator == 0 {
@@ -67,6 +78,8 @@ pub fn Timebase.place(self, reading: Reading, leaps: LeapTable) -> Instant {
 
 // What the clock shows at an instant.
 pub fn Timebase.reading_at(self, instant: Instant, leaps: LeapTable) -> Reading {
+  claim never panics
+
   match self {
     :utc => utc_of_atomic_count(Count.of(instant), leaps)
     :smeared(smear) => Reading { count: smear.count_at(instant, leaps) }

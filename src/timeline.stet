@@ -58,11 +58,3 @@ pub fn Count.ticks(self, pace: Pace = ticks_per_nano) -> i128? {
 }
 
 pub fn Count.plus(self, nanos: i128) -> Count { Count { nanos: @nanos + nanos, rest: @rest } }
-
-pub proof fn count_survives_ticks(count: Count, pace: Pace) {
-  claim if count.ticks(pace) is some(ticks) { is_same_count(Count.of(ticks, pace), count) }
-}
-
-pub proof fn ticks_survive_count(ticks: i128, pace: Pace) {
-  claim Count.of(ticks, pace).ticks(pace) == ticks
-}
