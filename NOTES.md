@@ -11,6 +11,8 @@ ones that the owner is most likely to want otherwise.
   than nine decimals is written with the rest as a fraction of a nanosecond.
 - **What shape is a smear?** Here, it's linear, and lasts a whole number of hours from 1 to 24. A
   longer one could run into the next day's.
+- **Do week numbers roll over?** Here, they don't. A station that sends GPS weeks modulo 1,024 needs a
+  scale whose epoch is the latest rollover.
 
 ## Rules that must always hold
 1. A sixty-first second is accepted where the leap table inserts one, and nowhere else.
@@ -22,3 +24,32 @@ ones that the owner is most likely to want otherwise.
    change when a later table comes out.
 5. Every contact that I submit is on my sheet once, in my own scale, at the time that I gave.
 6. I never get a sheet that looks clear because some of the input couldn't be read.
+
+## Other rules
+- A contact holds its antenna until just before its end, which has to be after its start. Contacts
+  that touch don't overlap, and a gap of exactly the turnaround is enough.
+- Each conflicting pair is shown under both contacts, and counted once. A repeated row overlaps
+  itself. One satellite at two antennas at once isn't a conflict.
+- Sheets are in the network file's order, and a station with no contacts still gets one. Contacts on a
+  sheet are in order of their starts.
+- Elapsed times are true seconds. One that has more than nine decimals is cut short and ends in `...`,
+  but conflicts are judged on its exact value.
+- From the instant of the table's expiry, civil and smeared times are provisional, and so is any time
+  that's converted from one. They assume that there are no more leap seconds. They don't change the
+  exit code, and today's date plays no part.
+- An atomic station's own times are never provisional, though its neighbor at an antenna may be. The
+  summary warns whenever any contact is.
+- A time may be given with ` (provisional)` after it, which is ignored.
+- A date and time may have a space in place of the `T`, and may end in `Z` if its scale has no offset.
+  Any other zone is refused. There's no daylight saving time.
+- A time before an atomic scale's epoch is negative, as in `-0.25`, or in weeks `-1:604799.75`.
+- In every scale, a time is refused if it's before the table's first entry, or after the year 9998 in
+  TAI, since it couldn't be shown on every sheet.
+- A fraction of a nanosecond is refused, and not rounded, unless it falls on a tick of the timeline.
+  There are 19,275,223,968,000 ticks in a nanosecond, and every time that's printed falls on one.
+- An epoch that's given in UTC has to be within the table, and before its expiry.
+- A leap table needs an expiry. That and its entries have to be at midnights from 1972 to 9998. The
+  entries have to be in order, no later than the expiry, and one second apart in TAI-UTC, either way,
+  which stays within 9,999 seconds. The table's hash line isn't checked.
+- In a CSV file, the header's case, other columns and the spaces around a cell are ignored. Every bad
+  row is reported, unless the CSV itself is broken, which ends that file's report.
