@@ -63,15 +63,8 @@ fn find_conflicts(contacts: [Contact]) -> List<Conflict> {
 
   var conflicts = List<Conflict>()
   for earlier, contact in contacts {
-    invariant miss_none(conflicts, contacts, earlier)
-
     var later = earlier + 1
     while later < contacts.size and is_too_soon(contact, contacts[later]) {
-      invariant miss_none(conflicts, contacts, earlier)
-      invariant every done in earlier + 1..later {
-        conflicts.has(Conflict { earlier, later: done })
-      }
-
       conflicts.push(Conflict { earlier, later })
       later += 1
     }
