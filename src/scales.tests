@@ -63,6 +63,13 @@ test "a provisional time converts back as it was printed" {
     == "2027-01-07T12:00:00 (provisional)"
 }
 
+test "a time in another scale's notation is refused" {
+  expect convert("1930:17", :utc, :tai)
+    == "'1930:17' isn't a date and time such as 2016-12-31T23:59:59.5"
+  expect convert("1930:17", :tai, :utc)
+    == "'1930:17' isn't a number of seconds such as 1861920035.5"
+}
+
 test "a definition that can't be used is refused" {
   expect complaint(each("", "solar", "atomic", "smeared 24h")).starts_with("expected 'civil'")
   expect complaint("civil offset {each("9", "09:00", "+24:00", "+09:00:30", "+09:00 x")}")
@@ -79,6 +86,7 @@ test "a smear lasts 1 to 24 whole hours" {
 
 test "an epoch has to name one certain instant" {
   for (epoch, problem) in [
+    ("1980-01-06 UTC", "isn't a date and time such as 2016-12-31T23:59:59.5"),
     ("1980-01-06T00:00:00 GPS", "must be followed by UTC or TAI"),
     ("1958-01-01T00:00:00 UTC", "is before the leap table begins"),
     ("2030-01-01T00:00:00 UTC", "is beyond the leap table's expiry, so it has to be given in TAI"),
