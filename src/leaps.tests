@@ -19,6 +19,13 @@ test "an inserted second belongs to the day that it ends" {
   expect leaps.day_at(midnight) == 1000
 }
 
+test "a day may begin sooner in UTC than in TAI" {
+  leaps = LeapTable.new(Entry { day: 730, offset: -5 }, 2000)
+  midnight = 1000 * nanos_per_day - 5 * nanos_per_second
+  expect leaps.day_at(midnight - 1) == 999
+  expect leaps.day_at(midnight) == 1000
+}
+
 test "an entry that doesn't follow from the last is refused" {
   var leaps = short_table()
   expect leaps.add(Entry { day: each(1000, 1001), offset: 11 }) fails :out_of_order

@@ -120,3 +120,140 @@ test "every contact is on its own station's sheet once, as it was given" (submis
     expect listed.sorted() == expected.sorted()
   })
 }
+
+// A plain model of `check`, which shares no code with it. Its times are whole seconds after
+// 2016-12-31T23:55:00 UTC, so the leap second is number 300.
+table Site | definition: Str {
+  tokyo    | "civil offset +09:00"
+  mojave   | "atomic epoch 2017-01-01T00:00:00 UTC"
+  perth    | "weeks epoch 1980-01-06T00:00:00 UTC"
+}
+
+table Dish | turnaround: Int {
+  slow     | 120
+  quick    | 20
+  array    | 0
+}
+
+fn Site.time_at(self, second: Int) -> Text {
+  match self {
+    :tokyo if second == 300 => "2017-01-01T08:59:60"
+    :tokyo => {
+      clock = (8 * 60 + 55) * 60 + (if second > 300 { second - 1 } else { second })
+      "2017-01-01T0{clock / 3600}:{(clock / 60 % 60).zero_pad(2)}:{(clock % 60).zero_pad(2)}"
+    }
+    :mojave => "{second - 301}"
+    :perth => if second < 283 { "1929:{604_800 + second - 283}" } else { "1930:{second - 283}" }
+  }
+}
+
+// Slots are 20 seconds long, so that contacts often tie, touch or leave exactly a turnaround.
+type Slot = Int where 0 <= it <= 20
+data Booking { site: Site, dish: Dish, slot: Slot, more_slots: Slot, is_in_first_file: Bool }
+type Bookings = List<Booking> where it.size <= 10
+data Pass { site: Site, dish: Dish, satellite: Text, start: Int, end: Int }
+
+fn model_trouble(pass: Pass, other: Pass) -> Text? {
+  if pass.satellite == other.satellite or pass.dish != other.dish { return none }
+  var both = 0
+  for second in pass.start..pass.end {
+    if other.start <= second < other.end { both += 1 }
+  }
+
+  if both > 0 { return "overlap of {both} s with" }
+  (gap, side) = if other.end <= pass.start {
+    (pass.start - other.end, "after")
+  } else {
+    (other.start - pass.end, "before")
+  }
+
+  if gap >= pass.dish.turnaround { return none }
+  "short turnaround of {gap} s (needs {pass.dish.turnaround} s) {side}"
+}
+
+fn model_sheet(site: Site, all: [Pass]) -> List<Text> {
+  own = all.filter(pass => pass.site == site)
+  var lines: List<Text> = ["{site}, in scale {site}-time ({site.definition})"]
+  lines.push(
+    if own.is_empty() { "No contacts." } else { "Start End Elapsed Antenna Satellite Status" }
+  )
+  for pass in own {
+    troubles = all.filter_map(other => {
+      times = "{site.time_at(other.start)} to {site.time_at(other.end)}"
+      model_trouble(pass, other).map(text => "{text} {other.satellite} of {other.site}, {times}")
+    })
+
+    times = "{site.time_at(pass.start)} {site.time_at(pass.end)} {pass.end - pass.start} s"
+    status = if troubles.is_empty() { "ok" } else { "CONFLICT" }
+    lines.push("{times} {pass.dish} {pass.satellite} {status}")
+    lines.append(troubles)
+  }
+
+  lines + [""]
+}
+
+fn model_output(all: [Pass]) -> List<Text> {
+  in_order = all.sorted_by(pass => (pass.start, Int(pass.dish)))
+  lines = Site.all.flat_map(site => model_sheet(site, in_order))
+  overlaps = lines.count(line => line.starts_with("overlap")) / 2
+  short = lines.count(line => line.starts_with("short")) / 2
+  totals = [
+    all.size.with_noun("contact", "contacts"),
+    overlaps.with_noun("overlap", "overlaps"),
+    short.with_noun("short turnaround", "short turnarounds"),
+  ]
+
+  lines + ["{totals.join(", ")}."]
+}
+
+fn model_network() -> Text {
+  var text = ""
+  for site in Site.all {
+    text.add("scale {site}-time {site.definition}\nstation {site} scale {site}-time\n")
+  }
+
+  for dish in Dish.all { text.add("antenna {dish} turnaround {dish.turnaround}s\n") }
+  text
+}
+
+fn expect_model_output(bookings: [Booking]) {
+  var files = [copy header, copy header], all = List<Pass>()
+  for index, booking in bookings.sorted_by(booking => not booking.is_in_first_file) {
+    Booking { site, dish, slot, more_slots, is_in_first_file } = booking
+    pass = Pass {
+      site,
+      dish,
+      satellite: "S{index}",
+      start: slot * 20,
+      end: (slot + 1 + more_slots) * 20,
+    }
+
+    row = "{site},{dish},{pass.satellite},{site.time_at(pass.start)},{site.time_at(pass.end)}\n"
+    files[if is_in_first_file { 0 } else { 1 }].add(row)
+    all.push(pass)
+  }
+
+  with_tool(() => {
+    write_file("network", model_network())
+    write_file("a", files[0])
+    write_file("b", files[1])
+    checked = passes("check a b")
+    expect checked.stdout.lines().map(line => line.words().list().join(" ")) == model_output(all)
+    is_clear = all.all(pass => all.all(other => model_trouble(pass, other) is none))
+    expect checked.exit_code == if is_clear { 0 } else { 1 }
+  })
+}
+
+test "check prints what a plain model does" (bookings: Bookings) with scenarios {
+  expect_model_output(bookings)
+}
+
+test "a contact is shown with every one of its conflicts" with scenarios {
+  long = Booking { site: :tokyo, dish: :slow, slot: 2, more_slots: 15, is_in_first_file: true }
+  expect_model_output([
+    long,
+    Booking { ..long, site: :perth, slot: 20, more_slots: 0 },
+    Booking { ..long, site: :mojave, slot: 15, more_slots: 0 },
+    Booking { ..long, slot: 0, more_slots: 0, is_in_first_file: false },
+  ])
+}

@@ -44,6 +44,18 @@ test "inside a smear, a time keeps its fraction of a nanosecond" {
   expect convert(smeared, :cloud, :utc) == "2016-12-31T23:59:60"
 }
 
+test "a smear keeps its own hours and its own offset" {
+  expect convert("2016-12-31T23:59:59", :utc, :late_cloud) == "2017-01-01T23:58:59"
+  expect convert("2017-01-02T08:29:00", :late_cloud, :utc) == "2017-01-01T08:29:59.5"
+  expect convert("2017-01-02T16:59:00", :late_cloud, :utc) == "2017-01-01T17:00:00"
+}
+
+test "an epoch may be inside a leap second" {
+  leaps = published_leaps()
+  scale = Scale.define("x", ["atomic", "epoch", "2016-12-31T23:59:60.5", "UTC"], leaps)
+  expect scale.read("0.5", leaps) == 1_483_228_837 * ticks_per_second
+}
+
 test "a sixty-first second is refused in local time unless it's UTC's" {
   expect convert("2016-12-31T23:59:60", :tokyo, :utc)
     == "'2016-12-31T23:59:60' is a sixty-first second, but the leap table inserts none there"
@@ -118,4 +130,61 @@ test "the first and last instants can be written in every scale" {
   scale = each(Known.all).scale(leaps)
   instant = each(timebases.first_instant(leaps), 2_932_532 * 86_400 * ticks_per_second - 1)
   expect scale.read(scale.write(instant, leaps), leaps) == instant
+}
+
+fn zone_words(offset: time.Offset) -> Text {
+  minutes = offset.abs()
+  sign = if offset < 0 { "-" } else { "+" }
+  "offset {sign}{(minutes / 60).zero_pad(2)}:{(minutes % 60).zero_pad(2)}"
+}
+
+// This is written by std, so it shares no code with the program.
+fn local_text(unix_seconds: Int, offset: time.Offset) -> Text {
+  time.format(Moment.from_seconds(unix_seconds + offset * 60)).trim_suffix(".000Z")
+}
+
+type NearMidnight = Int where -90_000 <= it <= 90_000
+
+// A round trip can't see a scale that's defined wrongly, so this says where each time belongs.
+test "a smeared scale puts a time where its definition says" (
+  smear: Smear,
+  offset: time.Offset,
+  is_removal: Bool,
+  anywhere: NearMidnight,
+) {
+  leaps = leaps_with_removal()
+  (midnight, lag, leap) = if is_removal { (1_609_459_200, 37, -1) } else { (1_483_228_800, 36, 1) }
+  before = smear.lead_seconds
+  after = smear.hours * 3600 - before
+  definition = "smeared before {before}s after {after}s {zone_words(offset)}"
+  scale = Scale.define("x", definition.words().list(), leaps)
+  for second in [anywhere, -before - 1, -before, 1 - before, 0, after - 1, after, after + 1] {
+    absorbed =
+      leap * (second + before).clamp(0, before + after) * ticks_per_second / (before + after)
+    instant = (midnight + second + lag) * ticks_per_second + absorbed
+    expect scale.read(local_text(midnight + second, offset), leaps) == instant
+    expect scale.write(instant, leaps) == local_text(midnight + second, offset)
+  }
+}
+
+test "a civil scale has its leap second when UTC does, and in no other minute" (
+  offset: time.Offset,
+  anywhere: NearMidnight,
+) {
+  leaps = published_leaps()
+  definition = "civil {zone_words(offset)}"
+  scale = Scale.define("x", definition.words().list(), leaps)
+  for minute in [anywhere / 60, -2, -1, 0, -1 - offset] {
+    start = 1_483_228_800 + minute * 60
+    text = local_text(start, offset)
+    expect scale.read(text, leaps)
+      == (start + (if minute < 0 { 36 } else { 37 })) * ticks_per_second
+
+    sixty_first = "{text.trim_suffix("00")}60"
+    if minute == -1 {
+      expect scale.read(sixty_first, leaps) == 1_483_228_836 * ticks_per_second
+    } else {
+      expect scale.read(sixty_first, leaps) fails Invalid { .. }
+    }
+  }
 }
