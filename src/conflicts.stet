@@ -41,10 +41,22 @@ spec fn miss_none(conflicts: [Conflict], contacts: [Contact], count: Int) -> Boo
   }
 }
 
+// The pairs are in strict order, so none is listed twice.
+spec fn are_each_once(conflicts: [Conflict]) -> Bool {
+  every j in 0..conflicts.size {
+    every i in 0..j {
+      conflicts[i].earlier < conflicts[j].earlier
+        or (conflicts[i].earlier == conflicts[j].earlier
+          and conflicts[i].later < conflicts[j].later)
+    }
+  }
+}
+
 pub type Schedule { pub readonly contacts: List<Contact>, pub readonly conflicts: List<Conflict> }
   claim is_in_order(@contacts)
   claim are_all_real(@conflicts, @contacts)
   claim miss_none(@conflicts, @contacts, @contacts.size)
+  claim are_each_once(@conflicts)
 
 pub fn Schedule.of(take contacts: List<Contact>) -> Schedule {
   claim never panics
@@ -60,6 +72,7 @@ fn find_conflicts(contacts: [Contact]) -> List<Conflict> {
   proved require is_in_order(contacts)
   claim are_all_real(result, contacts)
   claim miss_none(result, contacts, contacts.size)
+  claim are_each_once(result)
 
   var conflicts = List<Conflict>()
   for earlier, contact in contacts {
@@ -86,6 +99,14 @@ pub fn trouble_between(a: Contact, b: Contact) -> Trouble {
   claim (result is :overlap(_)) == (a.start < b.end and b.start < a.end)
   claim if result is :short_turnaround(gap) {
     gap >= 0 and (a.end + gap == b.start or b.end + gap == a.start)
+  }
+
+  // An overlap is as long as the run of instants that are in both contacts.
+  claim if result is :overlap(length) {
+    every instant: Instant {
+      (is_during(instant, a) and is_during(instant, b))
+        == (0 <= instant - max(a.start, b.start) < length)
+    }
   }
 
   gap = max(a.start, b.start) - min(a.end, b.end)
