@@ -58,7 +58,16 @@ fn LeapTable.position_on(self, day: i128) -> Int {
   max(@entries.partition_point(entry => entry.day <= day) - 1, 0)
 }
 
-pub fn LeapTable.offset_on(self, day: i128) -> Offset { @entries[@position_on(day)].offset }
+pub fn LeapTable.offset_on(self, day: i128) -> Offset {
+  // Each entry is in force from its own day until the next entry's.
+  claim every i, entry in @entries {
+    if entry.day <= day and (i == @entries.size - 1 or day < @entries[i + 1].day) {
+      result == entry.offset
+    }
+  }
+
+  @entries[@position_on(day)].offset
+}
 
 pub fn LeapTable.leap_ending(self, day: i128) -> Leap {
   claim (result == 1) == @lists(day, 1)

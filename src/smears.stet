@@ -16,6 +16,21 @@ pub type Hours = Int where 1 <= it <= 24
 pub data Smear { hours: Hours, lead_seconds: Int }
   where 0 <= lead_seconds <= hours * seconds_per_hour
 
+// How many nanoseconds the clock has counted since it began to smear the midnight that ends `day`.
+pub spec fn Smear.progress(self, count: Count, day: Int) -> Int {
+  count.nanos - ((day + 1) * 86_400 - @lead_seconds) * 1_000_000_000
+}
+
+pub spec fn Smear.length(self) -> Int { @hours * 3600 * 1_000_000_000 }
+
+// The clock is behind TAI by the offset that `day` had, and by the same share of that day's leap
+// second as it has counted of the smear.
+pub spec fn Smear.is_even_at(self, count: Count, day: i128, ticks: Int, leaps: LeapTable) -> Bool {
+  absorbed = ticks - count.nanos * ticks_per_nano - leaps.offset_on(day) * ticks_per_second
+  absorbed * @length()
+    == leaps.leap_ending(day) * ticks_per_second * min(@progress(count, day), @length())
+}
+
 fn Smear.seconds(self) -> Int { @hours * seconds_per_hour }
 fn Smear.nanos(self) -> i128 { @seconds() * nanos_per_second }
 fn Smear.delay_nanos(self) -> i128 { nanos_per_day - @lead_seconds * nanos_per_second }
@@ -95,5 +110,29 @@ pub proof fn count_survives_smear(smear: Smear, count: Count, leaps: LeapTable) 
   if smear.ticks_at(count, leaps) is some(ticks) and Instant.of(ticks) is some(instant) {
     prove leaps.day_at((instant - smear.delay_nanos() * ticks_per_nano).floor_div(ticks_per_nano))
       == day
+  }
+}
+
+proof fn cycle_is_even(smear: Smear, count: Count, leap: Leap, absorbed: Int) {
+  require 0 <= count.nanos < nanos_per_day, count.rest.numerator == 0
+  require smear.ticks_into_cycle(count, leap) == count.nanos * ticks_per_nano + absorbed
+
+  claim absorbed * smear.length() == leap * ticks_per_second * min(count.nanos, smear.length()) by {
+    cases smear.hours
+  }
+}
+
+pub proof fn ticks_are_even(smear: Smear, count: Count, day: Int, leaps: LeapTable) {
+  require Nanos.of(count.nanos) is not none, count.rest.numerator == 0
+  require 0 <= smear.progress(count, day) < nanos_per_day
+
+  claim smear.ticks_at(count, leaps) is some(ticks) and smear.is_even_at(count, day, ticks, leaps)
+
+  prove (count.nanos - smear.delay_nanos()).floor_div(nanos_per_day) == day
+
+  into_cycle = Count { nanos: smear.progress(count, day), rest: count.rest }
+  if smear.ticks_at(count, leaps) is some(ticks) {
+    absorbed = ticks - count.nanos * ticks_per_nano - leaps.offset_on(day) * ticks_per_second
+    cycle_is_even(smear, into_cycle, leaps.leap_ending(day), absorbed)
   }
 }

@@ -45,6 +45,11 @@ pub fn Timebase.place(self, reading: Reading, leaps: LeapTable) -> Instant {
       == reading.count.nanos + leaps.offset_on(reading.day()) * nanos_per_second
   }
 
+  claim if succeeds and reading.is_leap_second {
+    result / ticks_per_nano
+      == reading.count.nanos + (leaps.offset_on(reading.day()) + 1) * nanos_per_second
+  }
+
   claim if succeeds and self is :atomic_since(epoch) {
     result / ticks_per_nano == reading.count.nanos + epoch
   }
@@ -144,6 +149,29 @@ pub proof fn reading_survives_placing(timebase: Timebase, reading: Reading, leap
 
   if timebase is :smeared(smear) and Nanos.of(reading.count.nanos) is not none {
     smears.count_survives_smear(smear, reading.count, leaps)
+  }
+}
+
+// From the start of one day's smear to the start of the next, a smeared clock takes in that day's
+// leap evenly over its own hours, and then stops.
+pub proof fn smear_is_even(smear: Smear, count: Count, day: Int, leaps: LeapTable) {
+  require count.rest.numerator == 0
+  require 0 <= smear.progress(count, day) < nanos_per_day
+
+  claim if Timebase.smeared(smear).place(Reading { count }, leaps) returns instant {
+    smear.is_even_at(count, day, instant, leaps)
+  }
+
+  if Nanos.of(count.nanos) is not none { smears.ticks_are_even(smear, count, day, leaps) }
+}
+
+// Outside the hours of a leap's smear, a time in UTC is the same instant on a smeared clock.
+pub proof fn smear_is_otherwise_utc(smear: Smear, count: Count, day: Int, leaps: LeapTable) {
+  require 0 <= smear.progress(count, day) < nanos_per_day
+  require smear.progress(count, day) >= smear.length() or leaps.leap_ending(day) == 0
+
+  claim if Timebase.utc.place(Reading { count }, leaps) returns instant {
+    Timebase.smeared(smear).place(Reading { count }, leaps) == instant
   }
 }
 
