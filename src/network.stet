@@ -29,6 +29,18 @@ pub fn parse(text: Str, leaps: LeapTable) -> Network {
 pub fn is_printable(text: Str) -> Bool { not text.char_list().any(c => c.is_unsafe_to_print()) }
 
 fn Network.define(edit self, words: [Str], leaps: LeapTable) {
+  claim if succeeds and words is ["scale", name, ..] {
+    @scales.get(name) == Scale.define(name, words[2..], leaps)
+  }
+
+  claim if succeeds and words is ["station", name, "scale", scale_name] {
+    @stations.has(name) and @stations.get(name) == @scales.get(scale_name)
+  }
+
+  claim if succeeds and words is ["antenna", name, "turnaround", length] {
+    @antennas.get(name) is some(ticks) and ticks == parse_length(length) * ticks_per_nano
+  }
+
   if not words.all(is_printable) { fail Invalid { message: "the line has a control character" } }
   match words {
     [] => {}

@@ -15,8 +15,53 @@ pub data Scale { name: Text, definition: Text, timebase: Timebase, notation: Not
 // Why a time or a definition can't be used.
 pub data Invalid { message: Text }
 
+// The smear begins this long before midnight, and ends this long after it.
+spec fn is_smear_of(smear: Smear, before: Str, after: Str) -> Bool {
+  time.parsed_duration(before) == some(smear.lead_seconds * 1_000_000_000)
+    and time.parsed_duration(after) == some(smear.length() - smear.lead_seconds * 1_000_000_000)
+}
+
+// The notation has the offset that ends a definition, or no offset if there are no such words.
+spec fn is_zone_of(notation: Notation, words: [Str]) -> Bool {
+  :calendar(offset) = notation else return false
+  if words.size == 0 { return offset == 0 }
+  words.size == 2 and is_offset_of(offset, words[1])
+}
+
+spec fn is_offset_of(offset: Int, text: [u8]) -> Bool {
+  if text.size == 0 { return false }
+  clock = time.TimeOfDay.parse(text[1..]) else return false
+  minutes = clock.hour * 60 + clock.minute
+  (text[0] == '+' and offset == minutes) or (text[0] == '-' and offset == -minutes)
+}
+
 // Reads a definition, such as "weeks epoch 1980-01-06T00:00:00 UTC", that's been split into words.
 pub fn Scale.define(name: Str, words: [Str], leaps: LeapTable) -> Scale {
+  // The scale has all that its words say. A round trip would work even if it didn't.
+  claim if succeeds and words is ["civil", ..] {
+    result.timebase is :utc and is_zone_of(result.notation, words[1..])
+  }
+
+  claim if succeeds and words is ["smeared", "before", before, "after", after, ..] {
+    result.timebase is :smeared(smear)
+      and is_smear_of(smear, before, after)
+      and is_zone_of(result.notation, words[5..])
+  }
+
+  claim if succeeds and words is ["atomic", ..] { result.notation is :seconds }
+  claim if succeeds and words is ["weeks", ..] { result.notation is :weeks }
+  claim if succeeds and words is ["atomic" | "weeks", "epoch", text, basis] {
+    result.timebase is :atomic_since(epoch)
+      and Notation.calendar(0).parse(text) is some(reading)
+      and if basis == "UTC" {
+        Timebase.utc.place(reading, leaps) == epoch * timeline.ticks_per_nano
+      } else {
+        reading.count.nanos == epoch
+          and reading.count.rest.numerator == 0
+          and not reading.is_leap_second
+      }
+  }
+
   (timebase, notation) = match words {
     ["civil", ..] => (Timebase.utc, parse_zone(words[1..]))
     ["smeared", "before", before, "after", after, ..] =>
@@ -61,7 +106,7 @@ pub fn Scale.show(self, instant: Instant, source: Scale, leaps: LeapTable) -> Te
 
 // Reads a length of time such as 90s or 1h30m, in nanoseconds.
 pub fn parse_length(text: Str) -> Int {
-  claim if succeeds { result >= 0 }
+  claim if succeeds { result >= 0 and time.parsed_duration(text) == some(result) }
 
   invalid = Invalid { message: "'{text}' isn't a length of time such as 90s or 1h30m" }
   length = time.NanoDuration.parse(text) catch _ { fail invalid }
