@@ -18,41 +18,107 @@ pub data Contact {
   end: Instant,
 } where start < end
 
+// The contact is at one of the network's stations and antennas, and has that antenna's turnaround.
+pub spec fn Contact.belongs_to(self, definitions: Network) -> Bool {
+  @station < definitions.stations.size
+    and @antenna < definitions.antennas.size
+    and @turnaround == definitions.antennas.value_at(@antenna)
+}
+
+// How many rows follow the header.
+pub spec fn row_count(text: Str) -> Int { csv.table_of(csv.without_bom(text, true), ',').size - 1 }
+
+// These are just the contacts that `parse_row` has returned, in order.
+spec fn are_as_parsed(contacts: [Contact]) -> Bool {
+  parse_row.calls.size == contacts.size
+    and every i, contact in contacts { parse_row.calls[i].result == some(contact) }
+}
+
 // A file with mistakes gives no contacts, since checking only some of them could hide a conflict.
 pub data Rejected { mistakes: List<Mistake> }
 
 pub fn parse(text: Str, definitions: Network, leaps: LeapTable) -> List<Contact> {
-  var contacts = List<Contact>(), mistakes = List<Mistake>()
-  each_row(text, (line, row) => {
-    contacts.push(parse_row(row, definitions, leaps)) catch invalid {
-      mistakes.push(Mistake { line, message: invalid.message })
-    }
-  }) catch failure {
+  claim if succeeds {
+    every contact in result { contact.belongs_to(definitions) }
+  }
+
+  // Each row gives one contact, and none is skipped or changed afterward.
+  claim if succeeds { result.size == row_count(text) }
+  claim if succeeds { are_as_parsed(result) }
+
+  var mistakes = List<Mistake>()
+  contacts = parse_rows(text, definitions, leaps, edit mistakes) catch failure {
     mistakes.push(match failure {
       csv.ParseError(e) => Mistake { line: e.line, message: "{e.kind.message()}" }
       Mistake(mistake) => mistake
     })
+
+    fail Rejected { mistakes }
   }
 
   if not mistakes.is_empty() { fail Rejected { mistakes } }
   contacts
 }
 
-// Passes on each row's line number, and its cells in the order of `columns`.
-fn each_row(text: Str, visit: fn(Int, [Str])) {
-  var reader = csv.named_reader(text, ',')
+// Returns the good rows' contacts, and adds a mistake for each of the other rows.
+fn parse_rows(
+  text: Str,
+  definitions: Network,
+  leaps: LeapTable,
+  edit mistakes: List<Mistake>,
+) -> List<Contact> {
+  claim if succeeds {
+    every contact in result { contact.belongs_to(definitions) }
+  }
+
+  claim if succeeds {
+    result.size + mistakes.size == row_count(text) + old mistakes.size
+  }
+
+  claim if succeeds and mistakes.is_empty() { are_as_parsed(result) }
+
+  var reader = csv.named_reader(text, ','), contacts = List<Contact>()
   reader.rename_columns(name => name.trim().lower_ascii())
-  positions = columns.map(column => {
-    reader.names.find(column)
+  positions = find_columns(reader.names)
+  while reader.next() {
+    invariant reader.separator_byte() == ',' and not reader.is_exact()
+    invariant contacts.size + mistakes.size + csv.table_of(reader.remaining(), ',').size
+      == row_count(text) + old mistakes.size
+    invariant if mistakes.is_empty() { are_as_parsed(contacts) }
+
+    row = positions.map(at => reader.row[at].trim())
+    contacts.push(parse_row(row, definitions, leaps)) catch invalid {
+      mistakes.push(Mistake { line: reader.line, message: invalid.message })
+    }
+  }
+
+  contacts
+}
+
+// Where each of `columns` is in the header.
+fn find_columns(header: [Text]) -> List<Int> {
+  claim if succeeds { result.size == 5 and header.size > 0 }
+  claim if succeeds {
+    every i, at in result { 0 <= at < header.size and header[at] == columns[i] }
+  }
+
+  columns.map(column => {
+    header.find(column)
       else fail Mistake { line: none, message: "the header has no column '{column}'" }
   })
-
-  while reader.next() {
-    visit(reader.line, positions.map(at => reader.row[at].trim()))
-  }
 }
 
 fn parse_row(row: [Str], definitions: Network, leaps: LeapTable) -> Contact {
+  claim if succeeds {
+    row.size == 5
+      and result.belongs_to(definitions)
+      and definitions.stations.key_at(result.station) == row[0]
+      and definitions.antennas.key_at(result.antenna) == row[1]
+      and result.satellite == row[2]
+      and result.start == definitions.stations.value_at(result.station).read(row[3], leaps)
+      and result.end == definitions.stations.value_at(result.station).read(row[4], leaps)
+  }
+
   [station_name, antenna_name, satellite, start_text, end_text] =
     row else panic("a row has a cell for each column")
   station = definitions.stations.position(station_name)

@@ -69,3 +69,10 @@ test "two columns can't have the same name" {
   expect complaints("station,antenna,satellite,start,end,End\n")
     == ["in:1: two columns have the same name"]
 }
+
+test "broken CSV in a column that's ignored can't swallow the rows after it" {
+  row = "Canberra,North,AQUA,1930:0,1930:9"
+  noted = "station,antenna,satellite,start,end,note"
+  expect complaints("{noted}\n{row},\"late\n{row},\n") == ["in:2: a quote isn't closed"]
+  expect complaints("{noted}\r{row},\r") == ["in:1: a CR isn't followed by an LF"]
+}
