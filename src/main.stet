@@ -10,6 +10,16 @@ import ./network { Network }
 import ./scales { Scale }
 import ./sheets { Report }
 
+// No sheet is written once any input has turned out to be unreadable or wrong.
+claim before Report.write(_, _) { is_all_input_good() }
+
+spec fn is_all_input_good() -> Bool {
+  io.read_text never failed
+    and leap_file.parse never failed
+    and network.parse never failed
+    and contacts.parse never failed
+}
+
 // Reconciles satellite contact schedules that are written in different time scales.
 data Options {
   leaps: cli.File,    // the leap table, in the format of leap-seconds.list
@@ -59,8 +69,21 @@ fn read_network(file: cli.File, leaps: LeapTable) -> Network {
   network.parse(text, leaps) catch mistake { fail bad_input(mistake.describe(file.text())) }
 }
 
+spec fn parsed_contacts() -> [Contact] {
+  contacts.parse.calls.flat_map(call => call.result else [])
+}
+
 // Goes through all the files before it fails, so that one run shows every mistake.
 fn read_contacts(files: [cli.File], definitions: Network, leaps: LeapTable) -> List<Contact> {
+  claim if succeeds {
+    every contact in result { contact.belongs_to(definitions) }
+  }
+
+  claim if succeeds { io.read_text never failed and contacts.parse never failed }
+  claim if succeeds {
+    contacts.parse.calls.size == files.size and result == parsed_contacts()
+  }
+
   var all = List<Contact>(), messages = List<Text>()
   for file in files {
     all.append(contacts.parse(read_file(file), definitions, leaps)) catch failure {
@@ -77,6 +100,13 @@ fn read_contacts(files: [cli.File], definitions: Network, leaps: LeapTable) -> L
 }
 
 fn check(files: [cli.File], definitions: Network, leaps: LeapTable) -> Outcome {
+  // What's judged is every file's contacts, each with its own antenna's turnaround.
+  claim before Report.write(report, _) {
+    contacts.parse.calls.size == files.size
+      and is_permutation(report.schedule.contacts, parsed_contacts())
+      and every contact in report.schedule.contacts { contact.belongs_to(definitions) }
+  }
+
   schedule = Schedule.of(read_contacts(files, definitions, leaps))
   io.with_stdout(add => Report { schedule, definitions, leaps }.write(add))
   if schedule.conflicts.is_empty() { :clear } else { :conflicts }
@@ -110,6 +140,13 @@ fn run(options: Options) -> Outcome {
 fn complain(message: Str) { Log.line("passes: {system.unquoted_line(message)}") }
 
 fn main() -> u8 {
+  claim is_all_input_good() or result == 2
+
+  // The exit code never says that all is clear if there's a conflict, or the other way around.
+  claim every Schedule.of(_) returned schedule {
+    result == 3 or result == if schedule.conflicts.is_empty() { 0 } else { 1 }
+  }
+
   options = cli.read<Options>("passes") catch e { return cli.report(e) }
   outcome = run(options) catch failure {
     match failure {
