@@ -1,7 +1,7 @@
 // Writes each station's sheet, with every time in that station's own scale.
 import time
 import unicode
-import ./conflicts { Schedule, trouble_between }
+import ./conflicts { Conflict, Schedule, trouble_between }
 import ./contacts { Contact }
 import ./leaps { LeapTable }
 import ./network { Network }
@@ -12,24 +12,64 @@ const heading: List<Text> = ["Start", "End", "Elapsed", "Antenna", "Satellite", 
 
 pub data Report { schedule: read Schedule, definitions: read Network, leaps: read LeapTable }
 
+spec fn are_rivals(conflicts: [Conflict], a: Int, b: Int) -> Bool {
+  any conflict in conflicts {
+    (conflict.earlier == a and conflict.later == b)
+      or (conflict.earlier == b and conflict.later == a)
+  }
+}
+
+spec fn has_row(contact: Int) -> Bool {
+  any Report.row(_, at, _) returned _ { at == contact }
+}
+
+spec fn was_described(contact: Int, rival: Int) -> Bool {
+  any Report.describe_conflict(_, at, rival_at) returned _ { at == contact and rival_at == rival }
+}
+
 // Passes `add` the sheets, in the order of the network's stations, and then a summary.
 pub fn Report.write<E>(self, add: fn([u8]) fails E) {
+  // Every contact gets a row, which says "ok" exactly when it has no conflict.
+  claim if succeeds {
+    every at in 0..@schedule.contacts.size { has_row(at) }
+  }
+
+  claim before Report.row(_, at, is_clear) {
+    is_clear
+      == not any conflict in @schedule.conflicts { conflict.earlier == at or conflict.later == at }
+  }
+
+  // Every conflict is described for both of its contacts, and no other is.
+  claim before Report.describe_conflict(_, at, rival) { are_rivals(@schedule.conflicts, at, rival) }
+  claim if succeeds {
+    every conflict in @schedule.conflicts {
+      was_described(conflict.earlier, conflict.later)
+        and was_described(conflict.later, conflict.earlier)
+    }
+  }
+
   rivals = rivals_by_contact(@schedule)
+  prove every conflict in @schedule.conflicts {
+    rivals[conflict.earlier].has(conflict.later) and rivals[conflict.later].has(conflict.earlier)
+  }
+
   for station, positions in @contacts_by_station() {
+    invariant every at, contact in @schedule.contacts {
+      if contact.station < station {
+        has_row(at) and every rival in rivals[at] { was_described(at, rival) }
+      }
+    }
+
+    prove every at, contact in @schedule.contacts {
+      if contact.station == station { positions.has(at) }
+    }
+
     scale = @definitions.stations.value_at(station)
     add("{@definitions.stations.key_at(station)}, in scale {scale.name} ({scale.definition})\n")
     if positions.is_empty() {
-      add("  No contacts.\n\n")
-      continue
-    }
-
-    rows = [copy heading] + positions.map(at => @row(at, rivals[at].is_empty()))
-    aligned = unicode.format_table(rows, [])
-    lines = aligned.lines()
-    add("  {lines[0]}\n")
-    for index, at in positions {
-      add("  {lines[index + 1]}\n")
-      for rival in rivals[at] { add("      {@describe_conflict(at, rival)}\n") }
+      add("  No contacts.\n")
+    } else {
+      @write_table(positions, rivals, add)
     }
 
     add("\n")
@@ -38,8 +78,41 @@ pub fn Report.write<E>(self, add: fn([u8]) fails E) {
   add(@summary())
 }
 
+// Writes a row for the contact at each position, with its conflicts under it.
+fn Report.write_table<E>(self, positions: [Int], rivals: [List<Int>], add: fn([u8]) fails E) {
+  claim if succeeds {
+    every at in positions { has_row(at) }
+  }
+
+  claim if succeeds {
+    every at in positions {
+      0 <= at < rivals.size and every rival in rivals[at] { was_described(at, rival) }
+    }
+  }
+
+  rows = [copy heading] + positions.map(at => @row(at, rivals[at].is_empty()))
+  aligned = unicode.format_table(rows, [])
+  lines = aligned.lines()
+  add("  {lines[0]}\n")
+  for index, at in positions {
+    invariant every done in positions[..index] {
+      0 <= done < rivals.size and every rival in rivals[done] { was_described(done, rival) }
+    }
+
+    add("  {lines[index + 1]}\n")
+    for rival in rivals[at] { add("      {@describe_conflict(at, rival)}\n") }
+  }
+}
+
 // For each contact, the positions of those that it conflicts with, earliest first.
 fn rivals_by_contact(schedule: Schedule) -> List<List<Int>> {
+  claim result.size == schedule.contacts.size
+  claim every at, listed in result {
+    every rival: Int {
+      listed.has(rival) == are_rivals(schedule.conflicts, at, rival)
+    }
+  }
+
   var rivals = List.filled(schedule.contacts.size, List<Int>())
   for conflict in schedule.conflicts {
     rivals[conflict.earlier].push(conflict.later)
@@ -49,11 +122,36 @@ fn rivals_by_contact(schedule: Schedule) -> List<List<Int>> {
   rivals
 }
 
+// Each of the first `count` contacts is in its own station's group once, and nothing else is in
+// any.
+spec fn are_grouped(groups: [List<Int>], contacts: [Contact], count: Int) -> Bool {
+  every station, group in groups {
+    every at: Int {
+      is_own = 0 <= at < min(count, contacts.size) and contacts[at].station == station
+      group.count_of(at) == if is_own { 1 } else { 0 }
+    }
+  }
+}
+
 // For each station, the positions of its contacts, earliest first.
 fn Report.contacts_by_station(self) -> List<List<Int>> {
+  claim result.size == @definitions.stations.size
+  claim every contact in @schedule.contacts { contact.station < result.size }
+  claim are_grouped(result, @schedule.contacts, @schedule.contacts.size)
+
   var groups = List.filled(@definitions.stations.size, List<Int>())
-  for at, contact in @schedule.contacts { groups[contact.station].push(at) }
-  for edit group in groups { group.sort_by(at => @schedule.contacts[at].start) }
+  for at, contact in @schedule.contacts {
+    invariant are_grouped(groups, @schedule.contacts, at)
+
+    groups[contact.station].push(at)
+  }
+
+  for edit group in groups {
+    invariant are_grouped(groups, @schedule.contacts, @schedule.contacts.size)
+
+    group.sort_by(at => @schedule.contacts[at].start)
+  }
+
   groups
 }
 
@@ -62,6 +160,15 @@ fn Report.scale_of(self, contact: Contact) -> read Scale {
 }
 
 fn Report.row(self, at: Int, is_clear: Bool) -> List<Text> {
+  // The times are the contact's, in its own station's scale.
+  claim @schedule.contacts.get(at) is some(shown) and {
+    own = @definitions.stations.value_at(shown.station)
+    result[0] == own.show(shown.start, own, @leaps)
+      and result[1] == own.show(shown.end, own, @leaps)
+  }
+
+  claim (result[5] == "ok") == is_clear
+
   contact = @schedule.contacts[at]
   scale = @scale_of(contact)
   [
