@@ -1,6 +1,7 @@
 // How times are written. Every notation ends with seconds, which may have up to nine decimals and
 // then a fraction of a nanosecond, as in 59.500005786+83814/86401ns. No time is ever rounded.
 import time
+import ./spelling { Stamp }
 import ./timebases { Reading }
 import ./timeline { Count, Fraction, nanos_per_day, nanos_per_second }
 
@@ -22,7 +23,47 @@ pub fn Notation.expected(self) -> Str {
   }
 }
 
+// A reading's whole nanoseconds, and whether it's in a sixty-first second.
+spec fn in_utc(stamp: Stamp, offset: Int) -> (Int, Bool) {
+  nanos = (stamp.minute - offset) * 60_000_000_000 + stamp.nanos
+  if stamp.nanos >= 60_000_000_000 { (nanos - 1_000_000_000, true) } else { (nanos, false) }
+}
+
+// The same, for a time in any notation that has no fraction of a nanosecond.
+spec fn Notation.whole_in(self, text: [u8]) -> (Int, Bool)? {
+  match self {
+    :calendar(offset) => if spelling.stamp_in_zone(text, offset) is some(stamp) {
+      in_utc(stamp, offset)
+    } else {
+      none
+    }
+    :seconds => if spelling.signed_seconds(text) is some(nanos) { (nanos, false) } else { none }
+    :weeks => if spelling.weeks(text) is some(nanos) { (nanos, false) } else { none }
+  }
+}
+
+spec fn rest_in(text: [u8]) -> (Int, Int)? {
+  if text.cut('+').1 is some(digits) { spelling.fraction(digits) } else { (0, 1) }
+}
+
+pub spec fn Notation.allows(self, text: [u8]) -> Bool {
+  @whole_in(text.cut('+').0) is not none and rest_in(text) is not none
+}
+
+// The text is a way to write this reading.
+pub spec fn Notation.spells(self, text: [u8], reading: Reading) -> Bool {
+  (nanos, is_leap_second) = @whole_in(text.cut('+').0) else return false
+  (numerator, denominator) = rest_in(text) else return false
+  nanos == reading.count.nanos
+    and is_leap_second == reading.is_leap_second
+    and numerator * reading.count.rest.denominator == reading.count.rest.numerator * denominator
+}
+
 pub fn Notation.parse(self, text: Str) -> Reading? {
+  claim never panics
+  claim (result is not none) == @allows(text)
+  claim if result is some(reading) { @spells(text, reading) }
+
   (whole, fraction) = text.cut('+')
   rest = if fraction is some(digits) { try parse_fraction(digits) } else { Fraction {} }
   (nanos, is_leap_second) = match self {
@@ -60,6 +101,11 @@ pub fn format_elapsed(ticks: i128) -> Text {
 
 // Returns the nanoseconds since 1970 in UTC, and whether the time is in a sixty-first second.
 fn parse_calendar(text: Str, offset: time.Offset) -> (i128, Bool)? {
+  claim (result is none) == (spelling.stamp_in_zone(text, offset) is none)
+  claim if result is some(found) and spelling.stamp_in_zone(text, offset) is some(stamp) {
+    found.0 == in_utc(stamp, offset).0 and found.1 == in_utc(stamp, offset).1
+  }
+
   local = if offset == 0 { text.trim_suffix("Z") } else { text }
   (date_text, clock_text) = local.cut(if local.has(' ') { ' ' } else { 'T' })
   date = try time.Date.parse(date_text)
@@ -78,6 +124,8 @@ fn parse_calendar(text: Str, offset: time.Offset) -> (i128, Bool)? {
 }
 
 fn parse_weeks(text: Str) -> i128? {
+  claim result == spelling.weeks(text)
+
   (week, seconds) = text.cut(':')
   into_week = try parse_seconds(try seconds)
   if into_week >= nanos_per_week { return none }
@@ -85,6 +133,8 @@ fn parse_weeks(text: Str) -> i128? {
 }
 
 fn parse_signed_seconds(text: Str) -> i128? {
+  claim result == spelling.signed_seconds(text)
+
   if text.strip_prefix("-") is some(digits) {
     -(try parse_seconds(digits))
   } else {
@@ -94,6 +144,8 @@ fn parse_signed_seconds(text: Str) -> i128? {
 
 // Returns nanoseconds.
 fn parse_seconds(text: Str) -> i128? {
+  claim result == spelling.seconds(text)
+
   (whole, decimals) = text.cut('.')
   nanos = i128(try whole.to_u64()) * nanos_per_second
   digits = decimals else return nanos
@@ -102,6 +154,11 @@ fn parse_seconds(text: Str) -> i128? {
 }
 
 fn parse_fraction(text: Str) -> Fraction? {
+  claim (result is none) == (spelling.fraction(text) is none)
+  claim if result is some(rest) {
+    spelling.fraction(text) == (rest.numerator, rest.denominator)
+  }
+
   (above, below) = (try text.strip_suffix("ns")).cut('/')
   numerator = try Int.of(try above.to_u64())
   denominator = try Int.of(try (try below).to_u64())

@@ -3,6 +3,7 @@ import time
 import ./leaps { LeapTable }
 import ./notation { Notation }
 import ./smears { Hours, Smear }
+import ./spelling { Stamp }
 import ./timebases { Epoch, Timebase }
 import ./timeline { Count, Instant }
 
@@ -79,8 +80,35 @@ pub fn Scale.define(name: Str, words: [Str], leaps: LeapTable) -> Scale {
   Scale { name, definition: words.join(" "), timebase, notation }
 }
 
+// The date and time that a text gives, with the scale's offset taken away.
+pub spec fn Scale.utc_stamp(self, text: [u8]) -> Stamp? {
+  :calendar(offset) = @notation else return none
+  unmarked = text.strip_suffix(" (provisional)") else text
+  local = spelling.stamp_in_zone(unmarked.cut('+').0, offset) else return none
+  Stamp { minute: local.minute - offset, nanos: local.nanos }
+}
+
 // Reads anything that `show` writes. A mark is ignored, since the leap table decides that.
 pub fn Scale.read(self, text: Str, leaps: LeapTable) -> Instant {
+  claim never panics
+
+  // A time whose seconds are written as 60 is accepted where the table inserts a second, and
+  // nowhere else. Only a fraction of a nanosecond, after a +, can have it refused there.
+  claim if @utc_stamp(text) is some(stamp) and stamp.nanos >= 60 * nanos_per_second {
+    is_inserted = @timebase is :utc
+      and stamp.minute.floor_mod(1440) == 1439
+      and leaps.lists(stamp.minute.floor_div(1440), 1)
+    if succeeds { is_inserted } else { not is_inserted or text.has('+') }
+  }
+
+  claim if succeeds and @notation is :calendar(_) { @utc_stamp(text) is not none }
+
+  // A civil time is behind atomic time by the table's offset for its day in UTC.
+  claim if succeeds and @timebase is :utc and @utc_stamp(text) is some(stamp) {
+    seconds = stamp.minute * 60 + leaps.offset_on(stamp.minute.floor_div(1440))
+    result / timeline.ticks_per_nano == seconds * nanos_per_second + stamp.nanos
+  }
+
   reading = @notation.parse(text.trim_suffix(provisional_mark))
     else fail Invalid { message: "'{text}' isn't {@notation.expected()}" }
   @timebase.place(reading, leaps) catch refusal {
