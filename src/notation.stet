@@ -1,5 +1,7 @@
 // How times are written. Every notation ends with seconds, which may have up to nine decimals and
 // then a fraction of a nanosecond, as in 59.500005786+83814/86401ns. No time is ever rounded.
+part notation_proofs
+
 import time
 import ./spelling { Stamp }
 import ./timebases { Reading }
@@ -75,8 +77,23 @@ pub fn Notation.parse(self, text: Str) -> Reading? {
   Reading { count: Count { nanos, rest }, is_leap_second }
 }
 
+// A date needs a four-digit year. Only a date and time has a sixty-first second, after a sixtieth.
+pub spec fn Notation.can_write(self, reading: Reading) -> Bool {
+  nanos = reading.count.nanos
+  :calendar(offset) =
+    self else return timeline.Nanos.of(nanos) is not none and not reading.is_leap_second
+  has_four_digit_year(nanos + offset * nanos_per_minute)
+    and (not reading.is_leap_second or nanos.floor_mod(60_000_000_000) >= 59_000_000_000)
+}
+
+spec fn has_four_digit_year(nanos: Int) -> Bool {
+  -719_528 <= nanos.floor_div(nanos_per_day) <= 2_932_896
+}
+
 // The reading has to be one that a clock shows at some instant.
 pub fn Notation.format(self, reading: Reading) -> Text {
+  claim if @can_write(reading) { @spells(result, reading) and not result.has(')') }
+
   Count { nanos, rest } = reading.count
   whole = match self {
     :calendar(offset) => format_calendar(nanos, offset, reading.is_leap_second)
@@ -87,7 +104,10 @@ pub fn Notation.format(self, reading: Reading) -> Text {
 
   // Only a plain count of seconds has a sign that covers its decimals.
   decimals = (if self is :seconds { nanos.abs() } else { nanos }).floor_mod(nanos_per_second)
-  "{whole}{format_decimals(decimals, rest)}{format_fraction(rest)}"
+  decimals_text = format_decimals(decimals, rest)
+  fraction_text = format_fraction(rest)
+  proof parts_read_back(self, reading, whole, decimals_text, fraction_text)
+  "{whole}{decimals_text}{fraction_text}"
 }
 
 // A length of true time, for people to read. Dots stand for any digits past the nanoseconds.
@@ -167,6 +187,9 @@ fn parse_fraction(text: Str) -> Fraction? {
 
 // Writes as far as the whole seconds.
 fn format_calendar(nanos: i128, offset: time.Offset, is_leap_second: Bool) -> Text {
+  claim has_four_digit_year(nanos + offset * nanos_per_minute)
+  claim result == calendar_text(nanos + offset * nanos_per_minute, is_leap_second)
+
   local = nanos + offset * nanos_per_minute
   day = time.DayNumber.of(Int(local.floor_div(nanos_per_day)))
     else panic("every instant has a four-digit year")
@@ -180,14 +203,28 @@ fn format_calendar(nanos: i128, offset: time.Offset, is_leap_second: Bool) -> Te
 fn format_decimals(nanos: i128, rest: Fraction) -> Text {
   require 0 <= nanos < nanos_per_second
 
+  claim spelling.is_decimals(result, nanos)
+
+  proof time.fraction_digits_give_nanos(nanos)
   if nanos == 0 and rest.numerator == 0 { return "" }
   var text = ".{Int(nanos).zero_pad(decimal_places)}"
-  while rest.numerator == 0 and text.ends_with("0") { _ = text.pop() }
+  while rest.numerator == 0 and text.ends_with("0") {
+    invariant 1 <= text.size <= 10 and text[0] == '.' and spelling.is_digits(text.bytes[1..])
+    invariant time.fraction_nanos(text.bytes[1..]) == nanos
+
+    spec longer = text.bytes[1..]
+    _ = text.pop()
+    prove (text.bytes[1..] + "000000000")[..9] == (longer + "000000000")[..9]
+  }
+
   text
 }
 
 fn format_fraction(rest: Fraction) -> Text {
+  claim is_fraction_text(result, rest)
+
   if rest.numerator == 0 { return "" }
   divisor = rest.numerator.gcd(rest.denominator)
+  proof spelling.fraction_reads_back(rest.numerator / divisor, rest.denominator / divisor)
   "+{rest.numerator / divisor}/{rest.denominator / divisor}ns"
 }

@@ -77,3 +77,126 @@ pub spec fn fraction(text: [u8]) -> (Int, Int)? {
   denominator = number(rest) else return none
   if numerator < denominator < 1 << 63 { (numerator, denominator) } else { none }
 }
+
+// What follows whole seconds to add these nanoseconds: a point and digits, or nothing.
+pub spec fn is_decimals(text: [u8], nanos: Int) -> Bool {
+  if text.size == 0 { return nanos == 0 }
+  text[0] == '.'
+    and 2 <= text.size <= 10
+    and is_digits(text[1..])
+    and time.fraction_nanos(text[1..]) == nanos
+}
+
+// The text has nothing that could be taken for a zone, a fraction or a provisional mark.
+pub spec fn is_bare(text: [u8]) -> Bool {
+  every c in text { c is '0'..='9' | '-' | '.' | ':' | 'T' }
+}
+
+pub spec fn clock_text(hour: Int, minute: Int, second: Int) -> [u8] {
+  zero_padded(hour, 2) + ":" + zero_padded(minute, 2) + ":" + zero_padded(second, 2)
+}
+
+// The rest of this file shows that each form, put together from its parts, means what they do.
+
+proof fn padded_reads_back(n: Int) {
+  require 0 <= n < 100
+
+  claim zero_padded(n, 2).size == 2 and number(zero_padded(n, 2)) == some(n)
+
+  number_reads_back(n, 2)
+}
+
+proof fn seconds_read_back(whole: [u8], count: Int, decimals: [u8], nanos: Int) {
+  require number(whole) == some(count), is_decimals(decimals, nanos)
+
+  claim (whole + decimals).cut('.').0 == whole
+  claim seconds(whole + decimals) == some(count * 1_000_000_000 + nanos)
+  claim every c in whole + decimals { c is '0'..='9' | '.' }
+
+  if decimals.size == 0 {
+    cut_join(whole, '.', [])
+  } else {
+    cut_join(whole, '.', decimals[1..])
+    prove whole + decimals == whole + ['.'] + decimals[1..]
+  }
+}
+
+pub proof fn signed_seconds_read_back(count: Int, decimals: [u8], nanos: Int) {
+  require 0 <= count < 1 << 64, is_decimals(decimals, nanos)
+
+  spec text = decimal(count) + decimals
+  claim signed_seconds(text) == some(count * 1_000_000_000 + nanos) and is_bare(text)
+  claim signed_seconds("-" + text) == some(-(count * 1_000_000_000 + nanos)) and is_bare("-" + text)
+
+  decimal_back(count)
+  seconds_read_back(decimal(count), count, decimals, nanos)
+}
+
+pub proof fn weeks_read_back(week: Int, count: Int, decimals: [u8], nanos: Int) {
+  require -(1 << 63) <= week < 1 << 63, 0 <= count < 604_800
+  require 0 <= nanos < 1_000_000_000, is_decimals(decimals, nanos)
+
+  spec text = signed_decimal(week) + ":" + decimal(count) + decimals
+  claim weeks(text) == some((week * 604_800 + count) * 1_000_000_000 + nanos) and is_bare(text)
+
+  decimal_back(count)
+  int_reads_back(week, 0)
+  seconds_read_back(decimal(count), count, decimals, nanos)
+  cut_join(signed_decimal(week), ':', decimal(count) + decimals)
+}
+
+proof fn clock_reads_back(hour: Int, minute: Int, second: Int, decimals: [u8], nanos: Int) {
+  require 0 <= hour < 24, 0 <= minute < 60, 0 <= second <= 60
+  require 0 <= nanos < 1_000_000_000, is_decimals(decimals, nanos)
+
+  spec text = clock_text(hour, minute, second) + decimals
+  claim clock(text)
+    == some(Stamp { minute: hour * 60 + minute, nanos: second * 1_000_000_000 + nanos })
+  claim is_bare(text)
+
+  padded_reads_back(hour)
+  padded_reads_back(minute)
+  padded_reads_back(second)
+  seconds_read_back(zero_padded(second, 2), second, decimals, nanos)
+  last = zero_padded(second, 2) + decimals
+  cut_join(zero_padded(hour, 2), ':', zero_padded(minute, 2) + ":" + last)
+  cut_join(zero_padded(minute, 2), ':', last)
+  parts_three(text, ':')
+  prove text.parts(':') == [zero_padded(hour, 2), zero_padded(minute, 2), last]
+}
+
+pub proof fn stamp_reads_back(
+  date: time.Date,
+  hour: Int,
+  minute: Int,
+  second: Int,
+  decimals: [u8],
+  nanos: Int,
+) {
+  require 0 <= hour < 24, 0 <= minute < 60, 0 <= second <= 60
+  require 0 <= nanos < 1_000_000_000, is_decimals(decimals, nanos)
+
+  spec text = time.date_text(date) + "T" + clock_text(hour, minute, second) + decimals
+  claim is_bare(text)
+  claim stamp(text) == some(Stamp {
+    minute: time.epoch_day(date) * 1440 + hour * 60 + minute,
+    nanos: second * 1_000_000_000 + nanos,
+  })
+
+  clock_reads_back(hour, minute, second, decimals, nanos)
+  time.date_text_round_trip(date, [])
+  prove every c in time.date_text(date) { c is '0'..='9' | '-' }
+  cut_join(time.date_text(date), 'T', clock_text(hour, minute, second) + decimals)
+  prove is_bare(text)
+}
+
+pub proof fn fraction_reads_back(numerator: Int, denominator: Int) {
+  require 0 <= numerator < denominator < 1 << 63
+
+  claim fraction(decimal(numerator) + "/" + decimal(denominator) + "ns")
+    == some((numerator, denominator))
+
+  decimal_back(numerator)
+  decimal_back(denominator)
+  cut_join(decimal(numerator), '/', decimal(denominator))
+}
