@@ -128,3 +128,20 @@ proof fn parts_read_back(
     fraction_is_cut_off(whole + decimals, fraction)
   }
 }
+
+// A text spells just one reading, though that one's fraction may be in any terms.
+pub proof fn spelled_readings_agree(notation: Notation, text: [u8], a: Reading, b: Reading) {
+  require notation.spells(text, a)
+
+  claim notation.spells(text, b) == timebases.is_same_reading(a, b)
+
+  if rest_in(text) is some((numerator, denominator)) {
+    equal_fractions_chain(Fraction { numerator, denominator }, a.count.rest, b.count.rest)
+  }
+}
+
+proof fn equal_fractions_chain(written: Fraction, a: Fraction, b: Fraction) {
+  require timeline.is_same_fraction(written, a)
+
+  claim timeline.is_same_fraction(written, b) == timeline.is_same_fraction(a, b)
+}

@@ -12,6 +12,7 @@ const seconds_per_hour = 3600
 const provisional_mark = " (provisional)"
 
 pub data Scale { name: Text, definition: Text, timebase: Timebase, notation: Notation }
+  where (timebase is :atomic_since(_)) != (notation is :calendar(_))
 
 // Why a time or a definition can't be used.
 pub data Invalid { message: Text }
@@ -80,11 +81,12 @@ pub fn Scale.define(name: Str, words: [Str], leaps: LeapTable) -> Scale {
   Scale { name, definition: words.join(" "), timebase, notation }
 }
 
+pub spec fn unmarked(text: [u8]) -> [u8] { text.strip_suffix(" (provisional)") else text }
+
 // The date and time that a text gives, with the scale's offset taken away.
 pub spec fn Scale.utc_stamp(self, text: [u8]) -> Stamp? {
   :calendar(offset) = @notation else return none
-  unmarked = text.strip_suffix(" (provisional)") else text
-  local = spelling.stamp_in_zone(unmarked.cut('+').0, offset) else return none
+  local = spelling.stamp_in_zone(unmarked(text).cut('+').0, offset) else return none
   Stamp { minute: local.minute - offset, nanos: local.nanos }
 }
 
@@ -117,7 +119,11 @@ pub fn Scale.read(self, text: Str, leaps: LeapTable) -> Instant {
 }
 
 pub fn Scale.write(self, instant: Instant, leaps: LeapTable) -> Text {
-  @notation.format(@timebase.reading_at(instant, leaps))
+  claim @notation.spells(result, @timebase.reading_at(instant, leaps)) and not result.has(')')
+
+  reading = @timebase.reading_at(instant, leaps)
+  prove @notation.can_write(reading)
+  @notation.format(reading)
 }
 
 // Whether a leap second that isn't yet announced could change a time that was given in `source`
@@ -128,6 +134,17 @@ pub fn Scale.is_provisional(self, instant: Instant, source: Scale, leaps: LeapTa
 
 // Writes a time that was given in `source`, and marks it if it's provisional.
 pub fn Scale.show(self, instant: Instant, source: Scale, leaps: LeapTable) -> Text {
+  claim never panics
+  claim unmarked(result) == @write(instant, leaps)
+
+  // It's marked from the table's expiry on, unless both scales are atomic.
+  claim result.ends_with(" (provisional)") == {
+    is_atomic = @timebase is :atomic_since(_) and source.timebase is :atomic_since(_)
+    not is_atomic and Timebase.utc.reading_at(instant, leaps).day() >= leaps.expiry
+  }
+
+  prove Timebase.utc.is_provisional(instant, leaps)
+    == (Timebase.utc.reading_at(instant, leaps).day() >= leaps.expiry)
   mark = if @is_provisional(instant, source, leaps) { provisional_mark } else { "" }
   "{@write(instant, leaps)}{mark}"
 }
@@ -201,4 +218,45 @@ fn parse_epoch(text: Str, basis: Str, leaps: LeapTable) -> Epoch {
 
 fn bad_epoch(text: Str, problem: Str) -> Invalid {
   Invalid { message: "the epoch '{text}' {problem}" }
+}
+
+// Every instant can be shown in every scale, as text that's read as that same instant.
+pub proof fn instant_survives_text(
+  scale: Scale,
+  source: Scale,
+  instant: Instant,
+  leaps: LeapTable,
+) {
+  require instant >= timebases.first_instant(leaps)
+
+  claim scale.read(scale.show(instant, source, leaps), leaps) == instant
+
+  shown = scale.timebase.reading_at(instant, leaps)
+  timebases.instant_survives_reading(scale.timebase, instant, leaps)
+  text = scale.show(instant, source, leaps).trim_suffix(provisional_mark)
+  prove text == scale.write(instant, leaps)
+  if scale.notation.parse(text) is some(parsed) {
+    notation.spelled_readings_agree(scale.notation, text, shown, parsed)
+    timebases.same_readings_place_alike(scale.timebase, shown, parsed, leaps)
+  }
+}
+
+// A time that's converted to any scale and back is written as the same reading that it was given
+// as.
+pub proof fn text_survives_conversion(source: Scale, target: Scale, text: Str, leaps: LeapTable) {
+  claim if source.read(text, leaps) returns instant {
+    there = target.show(instant, source, leaps)
+    back = source.show(target.read(there, leaps), target, leaps)
+    source.notation.parse(text.trim_suffix(provisional_mark)) is some(given)
+      and source.notation.spells(unmarked(back), given)
+  }
+
+  if source.read(text, leaps) returns instant {
+    instant_survives_text(target, source, instant, leaps)
+    if source.notation.parse(text.trim_suffix(provisional_mark)) is some(given) {
+      timebases.reading_survives_placing(source.timebase, given, leaps)
+      shown = source.timebase.reading_at(instant, leaps)
+      notation.spelled_readings_agree(source.notation, source.write(instant, leaps), shown, given)
+    }
+  }
 }

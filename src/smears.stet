@@ -136,3 +136,13 @@ pub proof fn ticks_are_even(smear: Smear, count: Count, day: Int, leaps: LeapTab
     cycle_is_even(smear, into_cycle, leaps.leap_ending(day), absorbed)
   }
 }
+
+pub proof fn same_counts_have_same_ticks(smear: Smear, a: Count, b: Count, leaps: LeapTable) {
+  require Nanos.of(a.nanos) is not none, timeline.is_same_count(a, b)
+
+  claim if smear.ticks_at(a, leaps) is some(ticks) { smear.ticks_at(b, leaps) == ticks }
+
+  day = (a.nanos - smear.delay_nanos()).floor_div(nanos_per_day)
+  timeline.same_fractions_have_same_ticks(a.rest, b.rest, smear.pace(leaps.leap_ending(day)))
+  timeline.same_fractions_have_same_ticks(a.rest, b.rest, ticks_per_nano)
+}

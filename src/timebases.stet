@@ -152,6 +152,23 @@ pub proof fn reading_survives_placing(timebase: Timebase, reading: Reading, leap
   }
 }
 
+// A reading is placed at the same instant however its fraction is written.
+pub proof fn same_readings_place_alike(
+  timebase: Timebase,
+  a: Reading,
+  b: Reading,
+  leaps: LeapTable,
+) {
+  require is_same_reading(a, b)
+
+  claim if timebase.place(a, leaps) returns instant { timebase.place(b, leaps) == instant }
+
+  timeline.same_fractions_have_same_ticks(a.count.rest, b.count.rest, ticks_per_nano)
+  if timebase is :smeared(smear) and Nanos.of(a.count.nanos) is not none {
+    smears.same_counts_have_same_ticks(smear, a.count, b.count, leaps)
+  }
+}
+
 // From the start of one day's smear to the start of the next, a smeared clock takes in that day's
 // leap evenly over its own hours, and then stops.
 pub proof fn smear_is_even(smear: Smear, count: Count, day: Int, leaps: LeapTable) {

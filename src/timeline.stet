@@ -58,3 +58,20 @@ pub fn Count.ticks(self, pace: Pace = ticks_per_nano) -> i128? {
 }
 
 pub fn Count.plus(self, nanos: i128) -> Count { Count { nanos: @nanos + nanos, rest: @rest } }
+
+// Equal fractions of a nanosecond are the same ticks, whether or not they're in lowest terms.
+pub proof fn same_fractions_have_same_ticks(a: Fraction, b: Fraction, pace: Pace) {
+  require is_same_fraction(a, b)
+
+  claim if a.numerator * pace % a.denominator == 0 {
+    b.numerator * pace % b.denominator == 0
+      and b.numerator * pace / b.denominator == a.numerator * pace / a.denominator
+  }
+
+  ticks = a.numerator * pace / a.denominator
+  if a.numerator * pace % a.denominator == 0 {
+    prove ticks * a.denominator == a.numerator * pace
+    prove ticks * b.denominator * a.denominator == b.numerator * pace * a.denominator
+    prove ticks * b.denominator == b.numerator * pace
+  }
+}
