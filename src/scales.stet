@@ -260,3 +260,42 @@ pub proof fn text_survives_conversion(source: Scale, target: Scale, text: Str, l
     }
   }
 }
+
+// A time that's printed with no mark is converted just the same under any later table.
+pub proof fn unmarked_text_stays(
+  source: Scale,
+  target: Scale,
+  text: Str,
+  leaps: LeapTable,
+  later: LeapTable,
+) {
+  require later.continues(leaps)
+
+  claim if source.read(text, leaps) returns instant
+      and not target.show(instant, source, leaps).ends_with(" (provisional)") {
+    source.read(text, later) == instant
+      and target.write(instant, later) == target.write(instant, leaps)
+  }
+
+  if source.notation.parse(text.trim_suffix(provisional_mark)) is some(given) {
+    timebases.settled_instant_stays(source.timebase, given, leaps, later)
+  }
+
+  if source.read(text, leaps) returns instant
+      and not target.is_provisional(instant, source, leaps) {
+    timebases.settled_reading_stays(target.timebase, instant, leaps, later)
+  }
+}
+
+// Nor can a later table move a scale's epoch, which would change all of its times.
+pub proof fn epoch_stays(text: Str, basis: Str, leaps: LeapTable, later: LeapTable) {
+  require later.continues(leaps)
+
+  claim if parse_epoch(text, basis, leaps) returns epoch {
+    if parse_epoch(text, basis, later) returns later_epoch { later_epoch == epoch }
+  }
+
+  if Notation.calendar(0).parse(text) is some(reading) {
+    timebases.settled_instant_stays(:utc, reading, leaps, later)
+  }
+}

@@ -211,6 +211,30 @@ pub proof fn settled_reading_stays(
   }
 }
 
+// So a later table also puts that time at the same instant.
+pub proof fn settled_instant_stays(
+  timebase: Timebase,
+  reading: Reading,
+  leaps: LeapTable,
+  later: LeapTable,
+) {
+  require later.continues(leaps)
+
+  claim if timebase.place(reading, leaps) returns instant
+      and not timebase.is_provisional(instant, leaps) {
+    timebase.place(reading, later) == instant
+  }
+
+  if timebase.place(reading, leaps) returns instant
+      and not timebase.is_provisional(instant, leaps) {
+    offset_stays(leaps, later, leaps.entries[0].day)
+    reading_survives_placing(timebase, reading, leaps)
+    settled_reading_stays(timebase, instant, leaps, later)
+    instant_survives_reading(timebase, instant, later)
+    same_readings_place_alike(timebase, timebase.reading_at(instant, later), reading, later)
+  }
+}
+
 pub spec fn is_same_reading(a: Reading, b: Reading) -> Bool {
   timeline.is_same_count(a.count, b.count) and a.is_leap_second == b.is_leap_second
 }
