@@ -5,9 +5,22 @@ import ./mistakes { Mistake }
 const seconds_per_day = 86_400
 const days_from_1900_to_1970 = 25_567
 
+// The line has more than spaces and a comment, and isn't the expiry.
+pub spec fn has_fields(line: Str) -> Bool {
+  not (every c in utf8_chars(line.cut('#').0) { is_blank_char(c) })
+    and not line.trim().starts_with("#@")
+}
+
 pub fn parse(text: Str) -> LeapTable {
+  // A leap second that was skipped would put every later civil time a second off.
+  claim if succeeds {
+    result.entries.size == text.lines().count(line => has_fields(line))
+  }
+
   var expiry: TableDay? = none, entries = List<(Int, Entry)>()
   for index, content in text.lines() {
+    invariant entries.size == text.lines()[..index].count(each => has_fields(each))
+
     line = index + 1
     if content.trim().strip_prefix("#@") is some(timestamp) {
       if expiry is not none {
@@ -19,6 +32,7 @@ pub fn parse(text: Str) -> LeapTable {
     }
 
     (fields, _) = content.cut('#')
+    prove has_fields(content) == not fields.is_blank()
     if not fields.is_blank() { entries.push((line, parse_entry(fields, line))) }
   }
 
@@ -29,6 +43,10 @@ pub fn parse(text: Str) -> LeapTable {
 
 // Each entry comes with the number of its line.
 fn build_table(entries: [(Int, Entry)], expiry: TableDay) -> LeapTable {
+  claim if succeeds {
+    result.entries == entries.map(numbered => numbered.1) and result.expiry == expiry
+  }
+
   (first_line, first) = entries.first()
     else fail Mistake { line: none, message: "the table has no entries" }
   var leaps = LeapTable.new(first, expiry) catch problem {
