@@ -81,6 +81,19 @@ test "no sheet is printed if any input is bad, and every file's mistakes are" wi
   })
 }
 
+test "each bad row is reported, and one is enough to stop the sheets" with scenarios {
+  count = each(1, 3)
+  with_tool(() => {
+    write_file(
+      "in",
+      header + "Perth,North,AQUA,0,1\n".repeat(count) + "Canberra,North,AQUA,1:0,1:9",
+    )
+    messages =
+      List.filled_by(count, i => "passes: in:{i + 2}: the network has no station 'Perth'\n")
+    expect passes("check in") == CommandResult { exit_code: 2, stderr: messages.join("") }
+  })
+}
+
 table Station | before_leap: Str    | after_leap: Str {
   kiruna      | "2016-12-31T23:59:" | "2017-01-01T00:00:"
   goldstone   | "18619199"          | "18619201"

@@ -61,6 +61,30 @@ test "a time that came from a provisional one is marked on an atomic sheet too" 
   expect lines[17].starts_with("Some contacts are provisional")
 }
 
+test "a smeared contact beyond the expiry is marked at both ends, wherever it's shown" {
+  lines = sheets_for([
+    "Dublin,North,A,2026-06-28T00:01:00,2026-06-28T00:02:00",
+    "Canberra,North,B,2425:100,2425:200",
+  ])
+
+  expect lines[9]
+    == "overlap of 38 s with A of Dublin, 2425:78 (provisional) to 2425:138 (provisional)"
+  expect lines[13]
+    == "2026-06-28T00:01:00 (provisional) 2026-06-28T00:02:00 (provisional) 60 s North A CONFLICT"
+  expect lines[17].starts_with("Some contacts are provisional")
+}
+
+test "a conflict of less than a nanosecond is still shown" {
+  lines = sheets_for([
+    "Canberra,South,A,1930:0,1930:10+1/3ns",
+    "Canberra,South,B,1930:10,1930:11",
+    "Canberra,South,C,1930:100.999999999+2/3ns,1930:200",
+  ])
+
+  expect lines[11].starts_with("overlap of 0.000000000... s with A")
+  expect lines[12].starts_with("short turnaround of 89.999999999... s (needs 90 s) before C")
+}
+
 test "atomic contacts beyond the expiry aren't provisional" {
   expect not sheets_for(["Canberra,North,B,3000:0,3000:9"])
     .any(line => line.contains("provisional"))
