@@ -32,7 +32,6 @@ pub fn parse(text: Str) -> LeapTable {
     }
 
     (fields, _) = content.cut('#')
-    prove has_fields(content) == not fields.is_blank()
     if not fields.is_blank() { entries.push((line, parse_entry(fields, line))) }
   }
 

@@ -205,7 +205,6 @@ fn format_decimals(nanos: i128, rest: Fraction) -> Text {
 
   claim spelling.is_decimals(result, nanos)
 
-  proof time.fraction_digits_give_nanos(nanos)
   if nanos == 0 and rest.numerator == 0 { return "" }
   var text = ".{Int(nanos).zero_pad(decimal_places)}"
   while rest.numerator == 0 and text.ends_with("0") {

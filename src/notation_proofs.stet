@@ -100,13 +100,6 @@ proof fn fraction_is_cut_off(bare: [u8], fraction: [u8]) {
 
   claim (bare + fraction).cut('+').0 == bare
   claim (bare + fraction).cut('+').1 == if fraction.size == 0 { none } else { some(fraction[1..]) }
-
-  if fraction.size == 0 {
-    cut_join(bare, '+', [])
-  } else {
-    cut_join(bare, '+', fraction[1..])
-    prove bare + fraction == bare + ['+'] + fraction[1..]
-  }
 }
 
 proof fn parts_read_back(
@@ -134,14 +127,4 @@ pub proof fn spelled_readings_agree(notation: Notation, text: [u8], a: Reading, 
   require notation.spells(text, a)
 
   claim notation.spells(text, b) == timebases.is_same_reading(a, b)
-
-  if rest_in(text) is some((numerator, denominator)) {
-    equal_fractions_chain(Fraction { numerator, denominator }, a.count.rest, b.count.rest)
-  }
-}
-
-proof fn equal_fractions_chain(written: Fraction, a: Fraction, b: Fraction) {
-  require timeline.is_same_fraction(written, a)
-
-  claim timeline.is_same_fraction(written, b) == timeline.is_same_fraction(a, b)
 }

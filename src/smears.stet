@@ -117,9 +117,7 @@ proof fn cycle_is_even(smear: Smear, count: Count, leap: Leap, absorbed: Int) {
   require 0 <= count.nanos < nanos_per_day, count.rest.numerator == 0
   require smear.ticks_into_cycle(count, leap) == count.nanos * ticks_per_nano + absorbed
 
-  claim absorbed * smear.length() == leap * ticks_per_second * min(count.nanos, smear.length()) by {
-    cases smear.hours
-  }
+  claim absorbed * smear.length() == leap * ticks_per_second * min(count.nanos, smear.length())
 }
 
 pub proof fn ticks_are_even(smear: Smear, count: Count, day: Int, leaps: LeapTable) {
@@ -127,8 +125,6 @@ pub proof fn ticks_are_even(smear: Smear, count: Count, day: Int, leaps: LeapTab
   require 0 <= smear.progress(count, day) < nanos_per_day
 
   claim smear.ticks_at(count, leaps) is some(ticks) and smear.is_even_at(count, day, ticks, leaps)
-
-  prove (count.nanos - smear.delay_nanos()).floor_div(nanos_per_day) == day
 
   into_cycle = Count { nanos: smear.progress(count, day), rest: count.rest }
   if smear.ticks_at(count, leaps) is some(ticks) {

@@ -102,8 +102,6 @@ proof fn padded_reads_back(n: Int) {
   require 0 <= n < 100
 
   claim zero_padded(n, 2).size == 2 and number(zero_padded(n, 2)) == some(n)
-
-  number_reads_back(n, 2)
 }
 
 proof fn seconds_read_back(whole: [u8], count: Int, decimals: [u8], nanos: Int) {
@@ -112,13 +110,6 @@ proof fn seconds_read_back(whole: [u8], count: Int, decimals: [u8], nanos: Int) 
   claim (whole + decimals).cut('.').0 == whole
   claim seconds(whole + decimals) == some(count * 1_000_000_000 + nanos)
   claim every c in whole + decimals { c is '0'..='9' | '.' }
-
-  if decimals.size == 0 {
-    cut_join(whole, '.', [])
-  } else {
-    cut_join(whole, '.', decimals[1..])
-    prove whole + decimals == whole + ['.'] + decimals[1..]
-  }
 }
 
 pub proof fn signed_seconds_read_back(count: Int, decimals: [u8], nanos: Int) {
@@ -127,9 +118,6 @@ pub proof fn signed_seconds_read_back(count: Int, decimals: [u8], nanos: Int) {
   spec text = decimal(count) + decimals
   claim signed_seconds(text) == some(count * 1_000_000_000 + nanos) and is_bare(text)
   claim signed_seconds("-" + text) == some(-(count * 1_000_000_000 + nanos)) and is_bare("-" + text)
-
-  decimal_back(count)
-  seconds_read_back(decimal(count), count, decimals, nanos)
 }
 
 pub proof fn weeks_read_back(week: Int, count: Int, decimals: [u8], nanos: Int) {
@@ -139,10 +127,7 @@ pub proof fn weeks_read_back(week: Int, count: Int, decimals: [u8], nanos: Int) 
   spec text = signed_decimal(week) + ":" + decimal(count) + decimals
   claim weeks(text) == some((week * 604_800 + count) * 1_000_000_000 + nanos) and is_bare(text)
 
-  decimal_back(count)
-  int_reads_back(week, 0)
   seconds_read_back(decimal(count), count, decimals, nanos)
-  cut_join(signed_decimal(week), ':', decimal(count) + decimals)
 }
 
 proof fn clock_reads_back(hour: Int, minute: Int, second: Int, decimals: [u8], nanos: Int) {
@@ -160,7 +145,6 @@ proof fn clock_reads_back(hour: Int, minute: Int, second: Int, decimals: [u8], n
   seconds_read_back(zero_padded(second, 2), second, decimals, nanos)
   last = zero_padded(second, 2) + decimals
   cut_join(zero_padded(hour, 2), ':', zero_padded(minute, 2) + ":" + last)
-  cut_join(zero_padded(minute, 2), ':', last)
   parts_three(text, ':')
   prove text.parts(':') == [zero_padded(hour, 2), zero_padded(minute, 2), last]
 }
@@ -185,9 +169,7 @@ pub proof fn stamp_reads_back(
 
   clock_reads_back(hour, minute, second, decimals, nanos)
   time.date_text_round_trip(date, [])
-  prove every c in time.date_text(date) { c is '0'..='9' | '-' }
   cut_join(time.date_text(date), 'T', clock_text(hour, minute, second) + decimals)
-  prove is_bare(text)
 }
 
 pub proof fn fraction_reads_back(numerator: Int, denominator: Int) {
@@ -195,8 +177,4 @@ pub proof fn fraction_reads_back(numerator: Int, denominator: Int) {
 
   claim fraction(decimal(numerator) + "/" + decimal(denominator) + "ns")
     == some((numerator, denominator))
-
-  decimal_back(numerator)
-  decimal_back(denominator)
-  cut_join(decimal(numerator), '/', decimal(denominator))
 }

@@ -204,6 +204,7 @@ pub proof fn settled_reading_stays(
 
   claim timebase.reading_at(instant, later) == timebase.reading_at(instant, leaps)
 
+  // The tables agree on every day up to the expiry, and the reading depends on no later one.
   prove every day: i128 {
     if day <= leaps.expiry { later.offset_on(day) == leaps.offset_on(day) }
   } by {
@@ -227,7 +228,6 @@ pub proof fn settled_instant_stays(
 
   if timebase.place(reading, leaps) returns instant
       and not timebase.is_provisional(instant, leaps) {
-    offset_stays(leaps, later, leaps.entries[0].day)
     reading_survives_placing(timebase, reading, leaps)
     settled_reading_stays(timebase, instant, leaps, later)
     instant_survives_reading(timebase, instant, later)

@@ -69,6 +69,8 @@ pub proof fn same_fractions_have_same_ticks(a: Fraction, b: Fraction, pace: Pace
   }
 
   ticks = a.numerator * pace / a.denominator
+
+  // Multiply by b's denominator, and then cancel a's.
   if a.numerator * pace % a.denominator == 0 {
     prove ticks * a.denominator == a.numerator * pace
     prove ticks * b.denominator * a.denominator == b.numerator * pace * a.denominator
