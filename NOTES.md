@@ -13,6 +13,9 @@ ones that the owner is most likely to want otherwise.
   longer one could run into the next day's.
 - **Do week numbers roll over?** Here, they don't. A station that sends GPS weeks modulo 1,024 needs a
   scale whose epoch is the latest rollover.
+- **Should a leap table need its hash line?** Here, it doesn't, so a table can be written by hand. But
+  the IERS puts the expiry first, so a copy that has lost its last entries is accepted, and later
+  civil times are then seconds off with no mark.
 
 ## Rules that must always hold
 1. A sixty-first second is accepted where the leap table inserts one, and nowhere else.
@@ -31,7 +34,8 @@ ones that the owner is most likely to want otherwise.
 - Each conflicting pair is shown under both contacts, and counted once. A repeated row overlaps
   itself. One satellite at two antennas at once isn't a conflict.
 - Sheets are in the network file's order, and a station with no contacts still gets one. Contacts on a
-  sheet are in order of their starts.
+  sheet are in order of their starts, and so are the conflicts under each. Ties go by the order of the
+  antennas, and then of the input.
 - Elapsed times are true seconds. One that has more than nine decimals is cut short and ends in `...`,
   but conflicts are judged on its exact value.
 - From the instant of the table's expiry, civil and smeared times are provisional, and so is any time
@@ -47,6 +51,7 @@ ones that the owner is most likely to want otherwise.
   TAI, since it couldn't be shown on every sheet.
 - A fraction of a nanosecond is refused, and not rounded, unless it falls on a tick of the timeline.
   There are 19,275,223,968,000 ticks in a nanosecond, and every time that's printed falls on one.
+- In a length in the network file, any part that's finer than a nanosecond is dropped.
 - An epoch that's given in UTC has to be within the table, and before its expiry.
 - A leap table needs an expiry. That and its entries have to be at midnights from 1972 to 9998. The
   entries have to be in order, no later than the expiry, and one second apart in TAI-UTC, either way,
