@@ -1,6 +1,9 @@
 # The leap seconds up to IERS Bulletin C 70, in the format of leap-seconds.list.
 # This is a sample. For real work, use the current file from the IERS or your system's tzdata.
 #
+# It was last updated on 7 July 2025.
+#$ 3960835200
+#
 # The table expires on 28 June 2026.
 #@ 3991593600
 #
@@ -33,3 +36,6 @@
 3550089600      35      # 1 Jul 2012
 3644697600      36      # 1 Jul 2015
 3692217600      37      # 1 Jan 2017
+#
+# The IERS's hash of all the numbers above.
+#h 49db2447 571e5e1b 2f002a53 9c8da8e4 39b8e49e

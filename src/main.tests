@@ -51,6 +51,20 @@ test "a mistake in the definitions is reported with its file and line" with scen
   })
 }
 
+test "a published table that's cut short can't make a schedule look clear" with scenarios {
+  with_tool(() => {
+    rows = "Kiruna,North,AQUA,2020-01-01T00:00:00,2020-01-01T00:10:00\n"
+      + "Canberra,North,TERRA,2086:259937,2086:260000\n"
+    write_file("contacts", header + rows)
+    expect passes("check contacts").stdout.ends_with(" 1 short turnaround.\n")
+
+    write_file("leaps", samples.published_file.utf8_lossy().cut_text("3692217600").0)
+    expect passes("check contacts") == refusal([
+      "leaps: the table is cut short: it has a #$ line, as a published one does, but no #h line",
+    ])
+  })
+}
+
 test "check prints the sample's sheets, and exits with 1 for its conflicts" with scenarios {
   with_tool(() => {
     write_file("contacts", samples.contacts_file)

@@ -1,6 +1,6 @@
 // Inputs that the tests of several modules share.
 import ./leap_file
-import ./leaps { LeapTable }
+import ./leaps { Entry, LeapTable }
 import ./network { Network }
 
 pub const published_file: [u8] = embed "../examples/leap-seconds.list"
@@ -12,7 +12,9 @@ pub fn published_leaps() -> LeapTable { leap_file.parse(published_file.utf8_loss
 
 // The published table, with a made-up second taken from the end of 2020.
 pub fn leaps_with_removal() -> LeapTable {
-  leap_file.parse("{published_file.utf8_lossy()}3818448000 36\n")
+  var changed = published_leaps()
+  changed.add(Entry { day: 18_628, offset: 36 })
+  changed
 }
 
 pub fn sample_network() -> Network { network.parse(network_file.utf8_lossy(), published_leaps()) }
