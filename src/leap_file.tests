@@ -37,3 +37,38 @@ test "a table with a line missing or out of place is refused" {
   expect complaint("#@ 3991593600\n2287785600 11\n2272060800 10")
     == "leaps:3: this entry isn't later than the one before it"
 }
+
+// The table that a text gives, or none if it's refused.
+fn table_in(text: Str) -> LeapTable? {
+  parse(text) catch _ { return none }
+}
+
+fn is_refused_or_unharmed(damaged: Str, original: LeapTable) -> Bool {
+  table_in(damaged) is none or table_in(damaged) == original
+}
+
+test "a published table that stops anywhere is refused, or is still the same table" {
+  text = samples.published_file.utf8_lossy()
+  original = parse(text)
+  for size in 0..text.size { expect is_refused_or_unharmed(text[..size], original) }
+}
+
+test "a published table that loses any run of lines is refused, or is still the same table" {
+  lines = samples.published_file.utf8_lossy().lines()
+  original = samples.published_leaps()
+  for start in 0..lines.size {
+    for end in start + 1..=lines.size {
+      damaged = "{lines[..start].join("\n")}\n{lines[end..].join("\n")}"
+      expect is_refused_or_unharmed(damaged, original)
+    }
+  }
+}
+
+test "a published table with any one wrong byte is refused, or is still the same table" {
+  text = samples.published_file.utf8_lossy()
+  original = parse(text)
+  wrong = each("0123456789# \r\n".char_list())
+  for at in 0..text.size {
+    expect is_refused_or_unharmed("{text[..at]}{wrong}{text[at + 1..]}", original)
+  }
+}
