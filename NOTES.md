@@ -13,9 +13,9 @@ ones that the owner is most likely to want otherwise.
   longer one could run into the next day's.
 - **Do week numbers roll over?** Here, they don't. A station that sends GPS weeks modulo 1,024 needs a
   scale whose epoch is the latest rollover.
-- **Should a leap table need its hash line?** Here, it doesn't, so a table can be written by hand. But
-  the IERS puts the expiry first, so a copy that has lost its last entries is accepted, and later
-  civil times are then seconds off with no mark.
+- **Should a leap table be allowed without a hash?** Here, it is, so that one can be written by hand,
+  and it's then taken on trust. If it lacks its last entries, later civil times are seconds off with no
+  mark. If it begins at a leap second, the rest of that leap's smear is missed, by up to a second.
 
 ## Rules that must always hold
 1. A sixty-first second is accepted where the leap table inserts one, and nowhere else.
@@ -55,6 +55,8 @@ ones that the owner is most likely to want otherwise.
 - An epoch that's given in UTC has to be within the table, and before its expiry.
 - A leap table needs an expiry. That and its entries have to be at midnights from 1972 to 9998. The
   entries have to be in order, no later than the expiry, and one second apart in TAI-UTC, either way,
-  which stays within 9,999 seconds. The table's hash line isn't checked.
+  which stays within 9,999 seconds.
+- A leap table with a `#$` line is taken to be a published one, and needs a `#h` line. Any table with a
+  `#h` line has to match that hash.
 - In a CSV file, the header's case, other columns and the spaces around a cell are ignored. Every bad
   row is reported, unless the CSV itself is broken, which ends that file's report.

@@ -1,6 +1,7 @@
 // Reads a leap table in the format of leap-seconds.list, which the IERS publishes.
 import ./leaps { Entry, LeapTable, Offset, TableDay }
 import ./mistakes { Mistake }
+import ./sha1
 
 const seconds_per_day = 86_400
 const days_from_1900_to_1970 = 25_567
@@ -37,8 +38,59 @@ pub fn parse(text: Str) -> LeapTable {
 
   expiry_day = expiry
     else fail Mistake { line: none, message: "the table has no expiry line, which starts with #@" }
-  build_table(entries, expiry_day)
+  leaps = build_table(entries, expiry_day)
+  check_hash(text, leaps)
+  leaps
 }
+
+// A published table gives the time of its update (#$) before its expiry, and ends with a hash (#h),
+// so one that's cut short has the first without the second. One that's written by hand has neither.
+fn check_hash(text: Str, leaps: LeapTable) {
+  updates = lines_tagged("#$", text)
+  hashes = lines_tagged("#h", text)
+  if hashes.is_empty() and not updates.is_empty() {
+    fail Mistake {
+      line: none,
+      message: "the table is cut short: it has a #$ line, as a published one does, but no #h line",
+    }
+  }
+
+  expected = hash_of(updates.flat_map(update => update.words), leaps)
+  for hash in hashes {
+    // They're compared as numbers, since some publishers leave out a word's leading zeros.
+    if hash.words.map(word => word.bytes.parse_digits(16))
+        != expected.map(word => some(Int(word))) {
+      fail Mistake {
+        line: hash.line,
+        message: "the table doesn't match its hash, so it's been damaged or edited",
+      }
+    }
+  }
+}
+
+// `words` are those after the tag.
+data TaggedLine { line: Int, words: List<Str> }
+
+fn lines_tagged(tag: Str, text: Str) -> List<TaggedLine> {
+  var found = List<TaggedLine>()
+  for index, content in text.lines() {
+    words = content.words().list()
+    if words.first() == tag {
+      found.push(TaggedLine { line: index + 1, words: copy words[1..] })
+    }
+  }
+
+  found
+}
+
+// The hash is of all the file's numbers, run together. They're taken from the table, so a number
+// that was misread fails the check too.
+fn hash_of(updated: [Str], leaps: LeapTable) -> sha1.Digest {
+  entries = leaps.entries.map(entry => "{timestamp_of(entry.day)}{entry.offset}")
+  sha1.digest("{updated.join("")}{timestamp_of(leaps.expiry)}{entries.join("")}")
+}
+
+fn timestamp_of(day: TableDay) -> Int { (day + days_from_1900_to_1970) * seconds_per_day }
 
 // Each entry comes with the number of its line.
 fn build_table(entries: [(Int, Entry)], expiry: TableDay) -> LeapTable {

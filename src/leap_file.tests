@@ -14,7 +14,7 @@ test "the published table has 27 leap seconds" {
 }
 
 test "tabs, CR LF, other comments and an expiry at the end are accepted" {
-  leaps = parse("#$\t1\r\n\r\n2272060800\t10\t# 1 Jan 1972\r\n#@\t2287785600\r\n#h\tab cd")
+  leaps = parse("#hand made\r\n\r\n2272060800\t10\t# 1 Jan 1972\r\n#@\t2287785600\r\n#\tab cd")
   expect leaps.entries == [Entry { day: 730, offset: 10 }]
   expect leaps.expiry == 912
 }
@@ -36,6 +36,27 @@ test "a table with a line missing or out of place is refused" {
     == "leaps:3: TAI-UTC must differ from the entry before by exactly one second"
   expect complaint("#@ 3991593600\n2287785600 11\n2272060800 10")
     == "leaps:3: this entry isn't later than the one before it"
+}
+
+const hashed_lines = "#$\t3913697205\r\n#@\t2287785600\r\n2272060800\t10\r\n"
+const hash_ending = "e81763a3 8b5193b1 0881dc6f d4fe2416"
+
+test "a hash may be in either case, and may leave out leading zeros" {
+  first_word = each("095d939e", "95d939e", "095D939E")
+  expect complaint("{hashed_lines}#h\t{first_word} {hash_ending}\r\n") == "accepted"
+}
+
+test "a hash that's wrong or malformed is refused" {
+  hash = each("", "ab cd", "1 {hash_ending}", "x {hash_ending}", "095d939e {hash_ending} 0")
+  expect complaint("{hashed_lines}#h {hash}")
+    == "leaps:4: the table doesn't match its hash, so it's been damaged or edited"
+}
+
+test "a published table can be edited once its #$ and #h lines are taken out" {
+  edited = samples.published_file.utf8_lossy().replace("#@ 3991593600", "#@ 4007404800")
+  expect complaint(edited).contains("doesn't match its hash")
+  kept = edited.lines().filter(line => not line.starts_with("#$") and not line.starts_with("#h"))
+  expect parse(kept.join("\n")).expiry == 20_815
 }
 
 // The table that a text gives, or none if it's refused.
