@@ -65,6 +65,15 @@ test "a published table that's cut short can't make a schedule look clear" with 
   })
 }
 
+test "a turnaround isn't cut short to let a gap pass" with scenarios {
+  with_tool(() => {
+    write_file("network", samples.network_file.utf8_lossy().replace("90s", "90.0000000005s"))
+    write_file("contacts", "{header}Canberra,South,A,1:0,1:10\nCanberra,South,B,1:100,1:110")
+    expect passes("check contacts")
+      == refusal(["network:14: '90.0000000005s' has a part that's finer than a nanosecond"])
+  })
+}
+
 test "check prints the sample's sheets, and exits with 1 for its conflicts" with scenarios {
   with_tool(() => {
     write_file("contacts", samples.contacts_file)
