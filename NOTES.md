@@ -51,7 +51,7 @@ ones that the owner is most likely to want otherwise.
   TAI, since it couldn't be shown on every sheet.
 - A fraction of a nanosecond is refused, and not rounded, unless it falls on a tick of the timeline.
   There are 19,275,223,968,000 ticks in a nanosecond, and every time that's printed falls on one.
-- In a length in the network file, any part that's finer than a nanosecond is dropped.
+- A length in the network file is refused if any of its numbers isn't a whole number of nanoseconds.
 - An epoch that's given in UTC has to be within the table, and before its expiry.
 - A leap table needs an expiry. That and its entries have to be at midnights from 1972 to 9998. The
   entries have to be in order, no later than the expiry, and one second apart in TAI-UTC, either way,

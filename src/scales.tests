@@ -189,6 +189,17 @@ test "a civil scale has its leap second when UTC does, and in no other minute" (
   }
 }
 
+test "a length's decimals may be of any size, and either side of its point may be empty" {
+  expect parse_length(each("1.5{"0".repeat(40)}m", "1.m30.s", "1m.5m", "+.025h")) == 90_000_000_000
+  expect parse_length("0.0000000000025h") == 9
+  expect parse_length(each("1.{"9".repeat(40)}s", "1s.5ns", "-0.5ns")) fails Invalid { .. }
+}
+
+test "a smear's parts aren't cut short to whole seconds" {
+  expect complaint("smeared before 12h0.5ns after 12h")
+    == "'12h0.5ns' has a part that's finer than a nanosecond"
+}
+
 table Unit   | symbol: Str | nanos: Int {
   hour       | "h"         | 3_600_000_000_000
   minute     | "m"         | 60_000_000_000
