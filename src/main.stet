@@ -55,6 +55,13 @@ data BadInput { messages: List<Text> }
 fn bad_input(take message: Text) -> BadInput { BadInput { messages: [message] } }
 
 fn read_file(file: cli.File) -> Text {
+  // It's all of that file, but for a byte-order mark.
+  claim if succeeds {
+    any io.read_text(path, _) returned whole {
+      path == file.path() and (whole == result or whole.bytes == "\u{feff}".bytes + result.bytes)
+    }
+  }
+
   text = io.read_text(file.path()) catch e { fail bad_input("{e.unquoted()}") }
   text.trim_prefix("\u{feff}")
 }
@@ -73,6 +80,17 @@ spec fn parsed_contacts() -> [Contact] {
   contacts.parse.calls.flat_map(call => call.result else [])
 }
 
+spec fn was_parsed(file: cli.File) -> Bool {
+  any read_file(opened) returned text {
+    opened.path() == file.path() and any contacts.parse(parsed, _, _) returned _ { parsed == text }
+  }
+}
+
+// Each file's own text has been parsed for contacts, and there's been one parse for each file.
+spec fn were_each_parsed(files: [cli.File]) -> Bool {
+  contacts.parse.calls.size == files.size and every file in files { was_parsed(file) }
+}
+
 // Goes through all the files before it fails, so that one run shows every mistake.
 fn read_contacts(files: [cli.File], definitions: Network, leaps: LeapTable) -> List<Contact> {
   claim if succeeds {
@@ -80,9 +98,7 @@ fn read_contacts(files: [cli.File], definitions: Network, leaps: LeapTable) -> L
   }
 
   claim if succeeds { io.read_text never failed and contacts.parse never failed }
-  claim if succeeds {
-    contacts.parse.calls.size == files.size and result == parsed_contacts()
-  }
+  claim if succeeds { were_each_parsed(files) and result == parsed_contacts() }
 
   var all = List<Contact>(), messages = List<Text>()
   for file in files {
@@ -102,7 +118,7 @@ fn read_contacts(files: [cli.File], definitions: Network, leaps: LeapTable) -> L
 fn check(files: [cli.File], definitions: Network, leaps: LeapTable) -> Outcome {
   // What's judged is every file's contacts, each with its own antenna's turnaround.
   claim before Report.write(report, _) {
-    contacts.parse.calls.size == files.size
+    were_each_parsed(files)
       and is_permutation(report.schedule.contacts, parsed_contacts())
       and every contact in report.schedule.contacts { contact.belongs_to(definitions) }
   }
