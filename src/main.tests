@@ -30,6 +30,13 @@ test "convert prints a line for each time" with scenarios {
   })
 }
 
+test "convert keeps the order of its times, and any repeats" with scenarios {
+  with_tool(() => {
+    expect passes("convert --from gps --to tai 1930:17 1930:0 1930:17")
+      == CommandResult { stdout: "1861920036\n1861920019\n1861920036\n" }
+  })
+}
+
 test "convert prints nothing unless it can convert every time" with scenarios {
   with_tool(() => {
     expect passes("convert --from gps --to utc 1930:0 -900:0")

@@ -74,6 +74,13 @@ test "a smeared contact beyond the expiry is marked at both ends, wherever it's 
   expect lines[17].starts_with("Some contacts are provisional")
 }
 
+test "the summary warns just when a contact is marked, even one that ends at the expiry" {
+  (end, is_marked) = each(("2026-06-27T23:59:59.999999999", false), ("2026-06-28T00:00:00", true))
+  lines = sheets_for(["{each("Kiruna", "Dublin")},North,A,2026-06-27T23:50:00,{end}"])
+  expect lines.any(line => line.contains("(provisional)")) == is_marked
+  expect lines.any(line => line.starts_with("Some contacts are provisional")) == is_marked
+}
+
 test "a conflict of less than a nanosecond is still shown" {
   lines = sheets_for([
     "Canberra,South,A,1930:0,1930:10+1/3ns",
