@@ -31,6 +31,14 @@ if [ -w /dev/full ]; then
   expect_text err 'the output is incomplete'
 fi
 
+# Nor must sheets whose reader has gone. These are far more than a pipe holds.
+awk 'BEGIN {
+  print "station,antenna,satellite,start,end"
+  for (i = 0; i < 50000; i++) print "Canberra,North,S," i ":0," i ":600"
+}' > many
+{ code=0; passes check many || code=$?; echo "$code" > code; } | head -n 1 > /dev/null
+echo 141 | diff - code
+
 expect_exit 0 passes convert --from utc --to cloud 2016-12-31T23:59:60
 expect_exit 0 passes convert --from cloud --to utc "$(cat out)"
 echo 2016-12-31T23:59:60 | diff - out
