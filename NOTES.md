@@ -16,6 +16,18 @@ ones that the owner is most likely to want otherwise.
 - **Should a leap table be allowed without a hash?** Here, it is, so that one can be written by hand,
   and it's then taken on trust. If it lacks its last entries, later civil times are seconds off with no
   mark. If it begins at a leap second, the rest of that leap's smear is missed, by up to a second.
+- **Should a cell be allowed to span lines?** Here, it is in a column that's ignored, as CSV allows. So
+  two stray quotes in a column of notes, such as ditto marks, turn the rows between them into one
+  note, and those contacts are lost with no message. Refusing that would also refuse real notes of
+  several lines.
+- **Should a CSV file need a final line break?** Here, it doesn't, as CSV allows. So a file that's cut
+  off inside its last time, as from `1930:617` to `1930:61`, may be read as a shorter contact.
+- **Should a provisional mark in the input be kept?** Here, it's ignored. So a civil time that's
+  converted to GPS weeks is marked, but loses its mark if that's converted on to atomic seconds, or
+  submitted by an atomic station.
+- **Should there be limits on what a station submits?** Here, there are none. 4,000 contacts that all
+  overlap print 930 MB. Every row on a sheet is padded to its longest name, so one name of 50 KB among
+  10,000 contacts prints 500 MB, and takes as much memory.
 
 ## Rules that must always hold
 1. A sixty-first second is accepted where the leap table inserts one, and nowhere else.
@@ -58,5 +70,7 @@ ones that the owner is most likely to want otherwise.
   which stays within 9,999 seconds.
 - A leap table with a `#$` line is taken to be a published one, and needs a `#h` line. Any table with a
   `#h` line has to match that hash.
-- In a CSV file, the header's case, other columns and the spaces around a cell are ignored. Every bad
-  row is reported, unless the CSV itself is broken, which ends that file's report.
+- In a CSV file, the header's case, other columns and the spaces around a cell are ignored. But no
+  two columns may have the same name, and a quoted cell can't have spaces outside its quotes. Every bad
+  row is reported, unless the CSV itself is broken, as by a row with too few cells, which ends that
+  file's report.
