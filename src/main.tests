@@ -4,6 +4,8 @@ import ./samples
 
 const sample_sheets: [u8] = embed "../examples/sheets.txt"
 const header = "station,antenna,satellite,start,end\n"
+const noted_header = "station,antenna,satellite,start,end,notes\n"
+const spans_lines = "a cell spans lines, and a stray quote may be why"
 
 fn with_tool(scene: fn()) {
   scenarios.run(main, autostart: false, () => {
@@ -121,6 +123,22 @@ test "each bad row is reported, and one is enough to stop the sheets" with scena
     messages =
       List.filled_by(count, i => "passes: in:{i + 2}: the network has no station 'Perth'\n")
     expect passes("check in") == CommandResult { exit_code: 2, stderr: messages.join("") }
+  })
+}
+
+test "ditto marks can't hide a contact" with scenarios {
+  rows = "Kiruna,North,AQUA,2020-03-01T10:00:00,2020-03-01T10:10:00,routine\n"
+    + "Kiruna,North,AURA,2020-03-01T11:00:00,2020-03-01T11:10:00,\"\n"
+    + "Kiruna,North,TERRA,2020-03-01T11:05:00,2020-03-01T11:15:00,\"\n"
+  with_tool(() => {
+    write_file("a", noted_header + rows)
+    expect passes("check a") == refusal(["a:3: {spans_lines}"])
+
+    // Written as CSV has it, they're notes like any other.
+    write_file("a", (noted_header + rows + "\n").replace("\"", `""""`).replace("\n", "\r\n"))
+    checked = passes("check a")
+    expect checked.exit_code == 1
+    expect checked.stdout.ends_with("\n3 contacts, 1 overlap, 0 short turnarounds.\n")
   })
 }
 
