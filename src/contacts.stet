@@ -28,6 +28,8 @@ pub spec fn Contact.belongs_to(self, definitions: Network) -> Bool {
 // How many rows follow the header.
 pub spec fn row_count(text: Str) -> Int { csv.table_of(csv.without_bom(text, true), ',').size - 1 }
 
+spec fn filled_line_count(lines: [Str]) -> Int { lines.count(line => not line.is_empty()) }
+
 // These are just the contacts that `parse_row` has returned, in order.
 spec fn are_as_parsed(contacts: [Contact]) -> Bool {
   parse_row.calls.size == contacts.size
@@ -45,6 +47,9 @@ pub fn parse(text: Str, definitions: Network, leaps: LeapTable) -> List<Contact>
   // Each row gives one contact, and none is skipped or changed afterward.
   claim if succeeds { result.size == row_count(text) }
   claim if succeeds { are_as_parsed(result) }
+
+  // There's a contact for every line that isn't blank, apart from the header.
+  claim if succeeds { result.size == filled_line_count(text.lines()) - 1 }
 
   var mistakes = List<Mistake>()
   contacts = parse_rows(text, definitions, leaps, edit mistakes) catch failure {

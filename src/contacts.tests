@@ -76,3 +76,42 @@ test "broken CSV in a column that's ignored can't swallow the rows after it" {
   expect complaints("{noted}\n{row},\"late\n{row},\n") == ["in:2: a quote isn't closed"]
   expect complaints("{noted}\r{row},\r") == ["in:1: a CR isn't followed by an LF"]
 }
+
+table Note  | written: Str  | is_fair: Bool {
+  empty     | ""            | true
+  plain     | "routine"     | true
+  comma     | `"low, late"` | true
+  quote     | `""""`        | true
+  ditto     | `"`           | false
+  opening   | `"late`       | false
+  closing   | `dish 9"`     | false
+  with_lf   | "\"a\nb\""    | false
+  with_cr   | "\"a\rb\""    | false
+  only_crlf | "\"\r\n\""    | false
+}
+
+data Line { note: Note, follows_blank: Bool, has_crlf: Bool }
+type Lines = List<Line> where 1 <= it.size <= 6
+
+test "every line after the header is one contact, or the first that isn't a row is reported" (
+  lines: Lines,
+  are_notes_first: Bool,
+) {
+  var text = "", satellites = List<Text>(), unfair = List<Int>()
+  for index, line in lines {
+    ending = if line.has_crlf { "\r\n" } else { "\n" }
+    if line.follows_blank { text.add(ending) }
+    if not line.note.is_fair { unfair.push(text.count("\n") + 1) }
+    if index > 0 { satellites.push("S{index}") }
+    cells = if index == 0 { copy header.trim() } else { "Canberra,North,S{index},1:0,1:9" }
+    note = line.note.written
+    text.add(if are_notes_first { "{note},{cells}{ending}" } else { "{cells},{note}{ending}" })
+  }
+
+  if unfair.first() is some(number) {
+    expect complaints(text).map(complaint => "{complaint.cut(' ').0}") == ["in:{number}:"]
+  } else {
+    expect parse(text, sample_network(), published_leaps()).map(contact => copy contact.satellite)
+      == satellites
+  }
+}
