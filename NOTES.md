@@ -16,10 +16,6 @@ ones that the owner is most likely to want otherwise.
 - **Should a leap table be allowed without a hash?** Here, it is, so that one can be written by hand,
   and it's then taken on trust. If it lacks its last entries, later civil times are seconds off with no
   mark. If it begins at a leap second, the rest of that leap's smear is missed, by up to a second.
-- **Should a cell be allowed to span lines?** Here, it is in a column that's ignored, as CSV allows. So
-  two stray quotes in a column of notes, such as ditto marks, turn the rows between them into one
-  note, and those contacts are lost with no message. Refusing that would also refuse real notes of
-  several lines.
 - **Should a CSV file need a final line break?** Here, it doesn't, as CSV allows. So a file that's cut
   off inside its last time, as from `1930:617` to `1930:61`, may be read as a shorter contact.
 - **Should a provisional mark in the input be kept?** Here, it's ignored. So a civil time that's
@@ -39,6 +35,7 @@ ones that the owner is most likely to want otherwise.
    change when a later table comes out.
 5. Every contact that I submit is on my sheet once, in my own scale, at the time that I gave.
 6. I never get a sheet that looks clear because some of the input couldn't be read.
+7. If I get sheets, every line after a file's header, unless it's blank, is exactly one contact on them.
 
 ## Other rules
 - A contact holds its antenna until just before its end, which has to be after its start. Contacts
@@ -72,5 +69,7 @@ ones that the owner is most likely to want otherwise.
   `#h` line has to match that hash.
 - In a CSV file, the header's case, other columns and the spaces around a cell are ignored. But no
   two columns may have the same name, and a quoted cell can't have spaces outside its quotes. Every bad
-  row is reported, unless the CSV itself is broken, as by a row with too few cells, which ends that
-  file's report.
+  row is reported, unless the CSV itself is broken, as by a row with too few cells or a cell that spans
+  lines, which ends that file's report.
+- A blank line is one with nothing on it. A line of spaces is a row with too few cells.
+- A quote that's left open, with no other on a later line, is reported as one that isn't closed.

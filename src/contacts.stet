@@ -25,9 +25,6 @@ pub spec fn Contact.belongs_to(self, definitions: Network) -> Bool {
     and @turnaround == definitions.antennas.value_at(@antenna)
 }
 
-// How many rows follow the header.
-pub spec fn row_count(text: Str) -> Int { csv.table_of(csv.without_bom(text, true), ',').size - 1 }
-
 spec fn filled_line_count(lines: [Str]) -> Int { lines.count(line => not line.is_empty()) }
 
 // These are just the contacts that `parse_row` has returned, in order.
@@ -44,20 +41,14 @@ pub fn parse(text: Str, definitions: Network, leaps: LeapTable) -> List<Contact>
     every contact in result { contact.belongs_to(definitions) }
   }
 
-  // Each row gives one contact, and none is skipped or changed afterward.
-  claim if succeeds { result.size == row_count(text) }
+  // There's a contact for every line that isn't blank, apart from the header, and none is dropped
+  // or changed afterward.
+  claim if succeeds { result.size == filled_line_count(text.lines()) - 1 }
   claim if succeeds { are_as_parsed(result) }
 
-  // There's a contact for every line that isn't blank, apart from the header.
-  claim if succeeds { result.size == filled_line_count(text.lines()) - 1 }
-
   var mistakes = List<Mistake>()
-  contacts = parse_rows(text, definitions, leaps, edit mistakes) catch failure {
-    mistakes.push(match failure {
-      csv.ParseError(e) => Mistake { line: e.line, message: "{e.kind.message()}" }
-      Mistake(mistake) => mistake
-    })
-
+  contacts = parse_rows(text.lines(), definitions, leaps, edit mistakes) catch mistake {
+    mistakes.push(mistake)
     fail Rejected { mistakes }
   }
 
@@ -67,7 +58,7 @@ pub fn parse(text: Str, definitions: Network, leaps: LeapTable) -> List<Contact>
 
 // Returns the good rows' contacts, and adds a mistake for each of the other rows.
 fn parse_rows(
-  text: Str,
+  lines: [Str],
   definitions: Network,
   leaps: LeapTable,
   edit mistakes: List<Mistake>,
@@ -77,27 +68,63 @@ fn parse_rows(
   }
 
   claim if succeeds {
-    result.size + mistakes.size == row_count(text) + old mistakes.size
+    result.size + mistakes.size == filled_line_count(lines) - 1 + old mistakes.size
   }
 
   claim if succeeds and mistakes.is_empty() { are_as_parsed(result) }
 
-  var reader = csv.named_reader(text, ','), contacts = List<Contact>()
-  reader.rename_columns(name => name.trim().lower_ascii())
-  positions = find_columns(reader.names)
-  while reader.next() {
-    invariant reader.separator_byte() == ',' and not reader.is_exact()
-    invariant contacts.size + mistakes.size + csv.table_of(reader.remaining(), ',').size
-      == row_count(text) + old mistakes.size
+  var reader = csv.line_reader(','), contacts = List<Contact>()
+  reader.max_row_bytes = Size.largest()
+  header_at = lines.find_where(line => not line.is_empty()) else fail missing_column(columns[0])
+  header = read_header(edit reader, lines, header_at)
+  positions = find_columns(header)
+  for at in header_at + 1..lines.size {
+    invariant contacts.size + mistakes.size
+      == filled_line_count(lines[..at]) - 1 + old mistakes.size
     invariant if mistakes.is_empty() { are_as_parsed(contacts) }
 
-    row = positions.map(at => reader.row[at].trim())
+    if lines[at].is_empty() { continue }
+    read_cells(edit reader, lines, at)
+    if reader.row.size != header.size { fail broken_csv(at, :wrong_cell_count) }
+    row = positions.map(position => reader.row[position].trim())
     contacts.push(parse_row(row, definitions, leaps)) catch invalid {
-      mistakes.push(Mistake { line: reader.line, message: invalid.message })
+      mistakes.push(Mistake { line: at + 1, message: invalid.message })
     }
   }
 
   contacts
+}
+
+// Reads the line at `at` into `reader.row`. CSV would let a quoted cell go on to later lines, but
+// then two stray quotes could hide the contacts between them.
+fn read_cells(edit reader: csv.LineReader, lines: [Str], at: Int) {
+  match reader.add_line(lines[at]) {
+    :row if not lines[at].has('\r') => {}
+    :invalid(kind) => fail broken_csv(at, kind)
+    :need_input if not lines[at + 1..].any(line => line.has('"')) =>
+      fail broken_csv(at, :unclosed_quote)
+    else => fail Mistake {
+      line: at + 1,
+      message: "a cell spans lines, and a stray quote may be why",
+    }
+  }
+}
+
+// Returns the columns' names, trimmed and in lower case.
+fn read_header(edit reader: csv.LineReader, lines: [Str], at: Int) -> List<Text> {
+  read_cells(edit reader, lines, at)
+  header = reader.row.map(name => name.trim().lower_ascii())
+  names = header.filter(name => not name.is_empty())
+  if Set.of(names).size < names.size { fail broken_csv(at, :duplicate_column) }
+  header
+}
+
+fn broken_csv(at: Int, kind: csv.ErrorKind) -> Mistake {
+  Mistake { line: at + 1, message: "{kind.message()}" }
+}
+
+fn missing_column(column: Str) -> Mistake {
+  Mistake { line: none, message: "the header has no column '{column}'" }
 }
 
 // Where each of `columns` is in the header.
@@ -107,10 +134,7 @@ fn find_columns(header: [Text]) -> List<Int> {
     every i, at in result { 0 <= at < header.size and header[at] == columns[i] }
   }
 
-  columns.map(column => {
-    header.find(column)
-      else fail Mistake { line: none, message: "the header has no column '{column}'" }
-  })
+  columns.map(column => header.find(column) else fail missing_column(column))
 }
 
 fn parse_row(row: [Str], definitions: Network, leaps: LeapTable) -> Contact {

@@ -44,7 +44,7 @@ test "every bad row is reported" {
     "Canberra,North,,1930:0,1930:1",
     "Canberra,North,AQUA,1930:1,1930:1",
     "Canberra,North,AQUA,1930:0,2017-01-01T00:00:00",
-    "Canberra,North,\"A\nB\",1930:0,1930:1",
+    "Canberra,North,\"A\tB\",1930:0,1930:1",
     "Canberra,North",
   ]
 
@@ -55,7 +55,7 @@ test "every bad row is reported" {
     "in:6: the contact doesn't end after it starts",
     "in:7: '2017-01-01T00:00:00' isn't a week and under 604800 seconds, such as 1930:16.5",
     "in:8: the satellite's name is empty, or has a control character",
-    "in:10: a row has a different number of cells than the header",
+    "in:9: a row has a different number of cells than the header",
   ]
 }
 
@@ -65,9 +65,10 @@ test "a file needs its header, but may have no rows" {
     == ["in: the header has no column 'station'"]
 }
 
-test "two columns can't have the same name" {
+test "two columns can't have the same name, but may both have none" {
   expect complaints("station,antenna,satellite,start,end,End\n")
     == ["in:1: two columns have the same name"]
+  expect complaints("station,antenna,satellite,start,end,, \n") == []
 }
 
 test "broken CSV in a column that's ignored can't swallow the rows after it" {
@@ -75,6 +76,39 @@ test "broken CSV in a column that's ignored can't swallow the rows after it" {
   noted = "station,antenna,satellite,start,end,note"
   expect complaints("{noted}\n{row},\"late\n{row},\n") == ["in:2: a quote isn't closed"]
   expect complaints("{noted}\r{row},\r") == ["in:1: a CR isn't followed by an LF"]
+}
+
+test "a cell that spans lines is reported where its row begins, whatever else it breaks" {
+  row = "Canberra,North,AQUA,1930:0,1930:9"
+  rows = each(
+    "{row},\"Call first.\nThen confirm.\"\n",
+    "{row},\"a\rb\"\n",
+    "{row},\"\n{row},\"\n{row},\"\n",
+    "{row},\"\n{row},\"low, late\"\n",
+    "Canberra,North,\",1930:0,1930:9,\n{row},\"\n",
+    "Canberra,North,\"A\nB\",1930:0,1930:1,\n",
+    "Canberra,North,\"AQUA\n\",1930:0,1930:1,\n",
+  )
+
+  expect complaints("{header.trim()},note\nPerth,North,AQUA,0,1,\n\n{rows}") == [
+    "in:2: the network has no station 'Perth'",
+    "in:4: a cell spans lines, and a stray quote may be why",
+  ]
+}
+
+test "a header's cell can't span lines either" {
+  text = each(
+    "{header.trim()},\"\r\nCanberra,North,AQUA,1:0,1:9,\"\r\nCanberra,North,AURA,1:0,1:9,\r\n",
+    "station,antenna,satellite,start,\"end\n\"\n",
+    "station,antenna,satellite,start,\"\nCanberra,North,AQUA,1:0,\"\n",
+  )
+
+  expect complaints(text) == ["in:1: a cell spans lines, and a stray quote may be why"]
+}
+
+test "a row may be longer than the CSV reader's usual limit of 1 MiB" {
+  note = "x".repeat(1 << 20)
+  expect complaints("{header.trim()},note\nCanberra,North,AQUA,1:0,1:9,{note}\n") == []
 }
 
 table Note  | written: Str  | is_fair: Bool {
