@@ -7,6 +7,9 @@ const header = "station,antenna,satellite,start,end\n"
 const noted_header = "station,antenna,satellite,start,end,notes\n"
 const spans_lines = "a cell spans lines, and a stray quote may be why"
 
+const cut_short =
+  "the file may have been cut short: a whole one needs a line break (LF or CRLF) at its end"
+
 fn with_tool(scene: fn()) {
   scenarios.run(main, autostart: false, () => {
     write_file("leaps", samples.published_file)
@@ -139,6 +142,28 @@ test "ditto marks can't hide a contact" with scenarios {
     checked = passes("check a")
     expect checked.exit_code == 1
     expect checked.stdout.ends_with("\n3 contacts, 1 overlap, 0 short turnarounds.\n")
+  })
+}
+
+test "a contact that's cut short can't hide an overlap" with scenarios {
+  whole = "{header}Kiruna,North,AQUA,2017-01-01T00:04:59,2017-01-01T00:15:00\n"
+    + "Canberra,North,TERRA,1930:17,1930:617\n"
+  with_tool(() => {
+    write_file("a", whole)
+    expect passes("check a").stdout.ends_with("\n2 contacts, 1 overlap, 0 short turnarounds.\n")
+
+    write_file("a", whole.trim_suffix("7\n"))
+    expect passes("check a") == refusal(["a:3: {cut_short}"])
+  })
+}
+
+test "a file that stops in a note or its header is reported, and so are the others" with scenarios {
+  with_tool(() => {
+    write_file("a", "{noted_header}Kiruna,North,TERRA,2020-03-01T11:05:00,2020-03-01T11:15:00,rout")
+    write_file("b", header.trim())
+    write_file("c", "{header}Kiruna,West,AURA,2020-03-01T11:00:00,2020-03-01T11:10:00\n")
+    expect passes("check a b c")
+      == refusal(["a:2: {cut_short}", "b:1: {cut_short}", "c:2: the network has no antenna 'West'"])
   })
 }
 
