@@ -123,6 +123,11 @@ fn check(files: [cli.File], definitions: Network, leaps: LeapTable) -> Outcome {
       and every contact in report.schedule.contacts { contact.belongs_to(definitions) }
   }
 
+  // No sheet comes from a file that stops in the middle of a line.
+  claim before Report.write(_, _) {
+    every io.read_text(_, _) returned whole { whole.ends_with("\n") }
+  }
+
   schedule = Schedule.of(read_contacts(files, definitions, leaps))
   io.with_stdout(add => Report { schedule, definitions, leaps }.write(add))
   if schedule.conflicts.is_empty() { :clear } else { :conflicts }

@@ -167,6 +167,21 @@ test "a file that stops in a note or its header is reported, and so are the othe
   })
 }
 
+test "a contacts file gives sheets just when it's cut at the end of a line" with scenarios {
+  whole = "\u{feff}{noted_header}Canberra,North,A,1:0,1:617,\"på is, låg\"\r\n\r\n"
+    + "Canberra,North,B,1:9,1:99,\n"
+  arrived = whole.bytes[..each(0..=whole.size)]
+  with_tool(() => {
+    write_file("a", arrived)
+    if arrived.ends_with("\n") {
+      rows = arrived.split('\n').filter(line => line.starts_with("Canberra"))
+      expect passes("check a").stdout.contains("\n{rows.size.with_noun("contact", "contacts")}, ")
+    } else {
+      expect passes("check a") == refusal(["a:{arrived.split('\n').count()}: {cut_short}"])
+    }
+  })
+}
+
 table Station | before_leap: Str    | after_leap: Str {
   kiruna      | "2016-12-31T23:59:" | "2017-01-01T00:00:"
   goldstone   | "18619199"          | "18619201"
