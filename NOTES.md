@@ -16,8 +16,6 @@ ones that the owner is most likely to want otherwise.
 - **Should a leap table be allowed without a hash?** Here, it is, so that one can be written by hand,
   and it's then taken on trust. If it lacks its last entries, later civil times are seconds off with no
   mark. If it begins at a leap second, the rest of that leap's smear is missed, by up to a second.
-- **Should a CSV file need a final line break?** Here, it doesn't, as CSV allows. So a file that's cut
-  off inside its last time, as from `1930:617` to `1930:61`, may be read as a shorter contact.
 - **Should a provisional mark in the input be kept?** Here, it's ignored. So a civil time that's
   converted to GPS weeks is marked, but loses its mark if that's converted on to atomic seconds, or
   submitted by an atomic station.
@@ -36,6 +34,7 @@ ones that the owner is most likely to want otherwise.
 5. Every contact that I submit is on my sheet once, in my own scale, at the time that I gave.
 6. I never get a sheet that looks clear because some of the input couldn't be read.
 7. If I get sheets, every line after a file's header, unless it's blank, is exactly one contact on them.
+8. A contacts file that's cut off in the middle of a line never gives a sheet.
 
 ## Other rules
 - A contact holds its antenna until just before its end, which has to be after its start. Contacts
@@ -73,3 +72,5 @@ ones that the owner is most likely to want otherwise.
   lines, which ends that file's report.
 - A blank line is one with nothing on it. A line of spaces is a row with too few cells.
 - A quote that's left open, with no other on a later line, is reported as one that isn't closed.
+- A contacts file with no line break at its end, even an empty one, is reported as cut short, after any
+  mistakes in its whole lines. Its unfinished line isn't checked.

@@ -36,24 +36,42 @@ spec fn are_as_parsed(contacts: [Contact]) -> Bool {
 // A file with mistakes gives no contacts, since checking only some of them could hide a conflict.
 pub data Rejected { mistakes: List<Mistake> }
 
-pub fn parse(text: Str, definitions: Network, leaps: LeapTable) -> List<Contact> {
+pub fn parse(file: [u8], definitions: Network, leaps: LeapTable) -> List<Contact> {
   claim if succeeds {
     every contact in result { contact.belongs_to(definitions) }
   }
 
+  claim if succeeds { file.ends_with("\n") }
+
   // There's a contact for every line that isn't blank, apart from the header, and none is dropped
   // or changed afterward.
-  claim if succeeds { result.size == filled_line_count(text.lines()) - 1 }
-  claim if succeeds { are_as_parsed(result) }
-
-  var mistakes = List<Mistake>()
-  contacts = parse_rows(text.lines(), definitions, leaps, edit mistakes) catch mistake {
-    mistakes.push(mistake)
-    fail Rejected { mistakes }
+  claim if succeeds {
+    file.utf8() is some(text) and result.size == filled_line_count(text.lines()) - 1
   }
 
+  claim if succeeds { are_as_parsed(result) }
+
+  // What follows the last line break isn't read, since it may stop anywhere, even in a character.
+  whole_lines = if file.find_last('\n') is some(at) { file[..at + 1] } else { file[..0] }
+  is_cut_short = not file.ends_with("\n")
+  if is_cut_short and whole_lines.trim().is_empty() {
+    fail Rejected { mistakes: [cut_short(file)] }
+  }
+
+  var mistakes = List<Mistake>()
+  contacts = parse_rows(lines_of(whole_lines), definitions, leaps, edit mistakes) catch mistake {
+    mistakes.push(mistake)
+    []
+  }
+
+  if is_cut_short { mistakes.push(cut_short(file)) }
   if not mistakes.is_empty() { fail Rejected { mistakes } }
   contacts
+}
+
+fn lines_of(bytes: [u8]) -> List<Str> {
+  text = bytes.utf8() else fail Mistake { line: none, message: "it isn't UTF-8 text" }
+  text.lines()
 }
 
 // Returns the good rows' contacts, and adds a mistake for each of the other rows.
@@ -117,6 +135,13 @@ fn read_header(edit reader: csv.LineReader, lines: [Str], at: Int) -> List<Text>
   names = header.filter(name => not name.is_empty())
   if Set.of(names).size < names.size { fail broken_csv(at, :duplicate_column) }
   header
+}
+
+fn cut_short(file: [u8]) -> Mistake {
+  Mistake {
+    line: file.split('\n').count(),
+    message: "the file may have been cut short: a whole one needs a line break (LF or CRLF) at its end",
+  }
 }
 
 fn broken_csv(at: Int, kind: csv.ErrorKind) -> Mistake {

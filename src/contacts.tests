@@ -3,7 +3,7 @@ import ./timeline { ticks_per_second }
 
 const header = "station,antenna,satellite,start,end\n"
 
-fn complaints(text: Str) -> List<Text> {
+fn complaints(text: [u8]) -> List<Text> {
   leaps = published_leaps()
   definitions = sample_network()
   _ = parse(text, definitions, leaps) catch rejected {
@@ -31,7 +31,7 @@ test "each row is read in its station's scale" {
 
 test "columns are found by name, and others are ignored" {
   text =
-    "End, Start, Note, Satellite, Antenna, Station\r\n1930:9, 1930:1,,\"A, B\", North, Canberra"
+    "End, Start, Note, Satellite, Antenna, Station\r\n1930:9, 1930:1,,\"A, B\", North, Canberra\r\n"
   [contact] = parse(text, sample_network(), published_leaps()) else panic("there's one row")
   expect contact.satellite == "A, B" and contact.end - contact.start == 8 * ticks_per_second
 }
@@ -48,7 +48,7 @@ test "every bad row is reported" {
     "Canberra,North",
   ]
 
-  expect complaints(header + rows.join("\n")) == [
+  expect complaints(header + rows.join("\n") + "\n") == [
     "in:2: the network has no station 'Perth'",
     "in:3: the network has no antenna 'East'",
     "in:5: the satellite's name is empty, or has a control character",
@@ -61,7 +61,7 @@ test "every bad row is reported" {
 
 test "a file needs its header, but may have no rows" {
   expect complaints(header) == []
-  expect complaints(each("", "Canberra,North,AQUA,1930:0,1930:1"))
+  expect complaints(each("\n", "Canberra,North,AQUA,1930:0,1930:1\n"))
     == ["in: the header has no column 'station'"]
 }
 
@@ -75,7 +75,7 @@ test "broken CSV in a column that's ignored can't swallow the rows after it" {
   row = "Canberra,North,AQUA,1930:0,1930:9"
   noted = "station,antenna,satellite,start,end,note"
   expect complaints("{noted}\n{row},\"late\n{row},\n") == ["in:2: a quote isn't closed"]
-  expect complaints("{noted}\r{row},\r") == ["in:1: a CR isn't followed by an LF"]
+  expect complaints("{noted}\r{row},\r\n") == ["in:1: a CR isn't followed by an LF"]
 }
 
 test "a cell that spans lines is reported where its row begins, whatever else it breaks" {
@@ -109,6 +109,21 @@ test "a header's cell can't span lines either" {
 test "a row may be longer than the CSV reader's usual limit of 1 MiB" {
   note = "x".repeat(1 << 20)
   expect complaints("{header.trim()},note\nCanberra,North,AQUA,1:0,1:9,{note}\n") == []
+}
+
+test "a file that's cut short has its whole lines' mistakes reported too" {
+  cut = "the file may have been cut short: a whole one needs a line break (LF or CRLF) at its end"
+  expect complaints("{header}Perth,North,AQUA,0,1\nCanberra,No")
+    == ["in:2: the network has no station 'Perth'", "in:3: {cut}"]
+  expect complaints("{header}Canberra,North\n\n ")
+    == ["in:2: a row has a different number of cells than the header", "in:4: {cut}"]
+  expect complaints("\n{header.trim()}") == ["in:2: {cut}"]
+  expect complaints(each("", "{header.trim()}\rCanberra,North,AQUA,1:0,1:9\r")) == ["in:1: {cut}"]
+}
+
+test "a file has to be UTF-8" {
+  expect complaints(concat([header, "Canberra,North,", [0xc5], ",1:0,1:9\n"]))
+    == ["in: it isn't UTF-8 text"]
 }
 
 table Note  | written: Str  | is_fair: Bool {

@@ -15,6 +15,7 @@ claim before Report.write(_, _) { is_all_input_good() }
 
 spec fn is_all_input_good() -> Bool {
   io.read_text never failed
+    and io.read never failed
     and leap_file.parse never failed
     and network.parse never failed
     and contacts.parse never failed
@@ -54,6 +55,10 @@ data BadInput { messages: List<Text> }
 
 fn bad_input(take message: Text) -> BadInput { BadInput { messages: [message] } }
 
+fn read_bytes(file: cli.File) -> List<u8> {
+  io.read(file.path()) catch e { fail bad_input("{e.unquoted()}") }
+}
+
 fn read_file(file: cli.File) -> Text {
   // It's all of that file, but for a byte-order mark.
   claim if succeeds {
@@ -81,14 +86,18 @@ spec fn parsed_contacts() -> [Contact] {
 }
 
 spec fn was_parsed(file: cli.File) -> Bool {
-  any read_file(opened) returned text {
-    opened.path() == file.path() and any contacts.parse(parsed, _, _) returned _ { parsed == text }
+  any io.read(path, _) returned whole {
+    path == file.path() and any contacts.parse(parsed, _, _) returned _ { parsed == whole }
   }
 }
 
-// Each file's own text has been parsed for contacts, and there's been one parse for each file.
+// Each file's own bytes have been parsed for contacts, and there's been one parse for each file.
 spec fn were_each_parsed(files: [cli.File]) -> Bool {
   contacts.parse.calls.size == files.size and every file in files { was_parsed(file) }
+}
+
+spec fn are_last_lines_whole() -> Bool {
+  every io.read(_, _) returned whole { whole.ends_with("\n") }
 }
 
 // Goes through all the files before it fails, so that one run shows every mistake.
@@ -97,12 +106,13 @@ fn read_contacts(files: [cli.File], definitions: Network, leaps: LeapTable) -> L
     every contact in result { contact.belongs_to(definitions) }
   }
 
-  claim if succeeds { io.read_text never failed and contacts.parse never failed }
+  claim if succeeds { io.read never failed and contacts.parse never failed }
   claim if succeeds { were_each_parsed(files) and result == parsed_contacts() }
+  claim if succeeds { are_last_lines_whole() }
 
   var all = List<Contact>(), messages = List<Text>()
   for file in files {
-    all.append(contacts.parse(read_file(file), definitions, leaps)) catch failure {
+    all.append(contacts.parse(read_bytes(file), definitions, leaps)) catch failure {
       match failure {
         BadInput(bad) => messages.extend(bad.messages)
         contacts.Rejected(rejected) =>
@@ -124,9 +134,7 @@ fn check(files: [cli.File], definitions: Network, leaps: LeapTable) -> Outcome {
   }
 
   // No sheet comes from a file that stops in the middle of a line.
-  claim before Report.write(_, _) {
-    every io.read_text(_, _) returned whole { whole.ends_with("\n") }
-  }
+  claim before Report.write(_, _) { are_last_lines_whole() }
 
   schedule = Schedule.of(read_contacts(files, definitions, leaps))
   io.with_stdout(add => Report { schedule, definitions, leaps }.write(add))

@@ -80,7 +80,7 @@ test "a published table that's cut short can't make a schedule look clear" with 
 test "a turnaround isn't cut short to let a gap pass" with scenarios {
   with_tool(() => {
     write_file("network", samples.network_file.utf8_lossy().replace("90s", "90.0000000005s"))
-    write_file("contacts", "{header}Canberra,South,A,1:0,1:10\nCanberra,South,B,1:100,1:110")
+    write_file("contacts", "{header}Canberra,South,A,1:0,1:10\nCanberra,South,B,1:100,1:110\n")
     expect passes("check contacts")
       == refusal(["network:14: '90.0000000005s' has a part that's finer than a nanosecond"])
   })
@@ -96,8 +96,8 @@ test "check prints the sample's sheets, and exits with 1 for its conflicts" with
 
 test "files that are each clear may conflict with one another" with scenarios {
   with_tool(() => {
-    write_file("a", "{header}Canberra,North,AQUA,1930:0,1930:18")
-    write_file("b", "{header}Kiruna,North,TERRA,2016-12-31T23:59:60,2017-01-01T00:05:00")
+    write_file("a", "{header}Canberra,North,AQUA,1930:0,1930:18\n")
+    write_file("b", "{header}Kiruna,North,TERRA,2016-12-31T23:59:60,2017-01-01T00:05:00\n")
     expect passes("check {each("a", "b")}").exit_code == 0
     both = passes("check a b")
     expect both.exit_code == 1
@@ -108,7 +108,7 @@ test "files that are each clear may conflict with one another" with scenarios {
 test "no sheet is printed if any input is bad, and every file's mistakes are" with scenarios {
   with_tool(() => {
     write_file("good", samples.contacts_file)
-    write_file("bad", "{header}Kiruna,North,AQUA,2017-12-31T23:50:00,2017-12-31T23:59:60")
+    write_file("bad", "{header}Kiruna,North,AQUA,2017-12-31T23:50:00,2017-12-31T23:59:60\n")
     expect passes("check missing good bad") == refusal([
       "missing: no such file or folder",
       "bad:2: '2017-12-31T23:59:60' is a sixty-first second, but the leap table inserts none there",
@@ -121,7 +121,7 @@ test "each bad row is reported, and one is enough to stop the sheets" with scena
   with_tool(() => {
     write_file(
       "in",
-      header + "Perth,North,AQUA,0,1\n".repeat(count) + "Canberra,North,AQUA,1:0,1:9",
+      header + "Perth,North,AQUA,0,1\n".repeat(count) + "Canberra,North,AQUA,1:0,1:9\n",
     )
     messages =
       List.filled_by(count, i => "passes: in:{i + 2}: the network has no station 'Perth'\n")
@@ -179,6 +179,16 @@ test "a contacts file gives sheets just when it's cut at the end of a line" with
     } else {
       expect passes("check a") == refusal(["a:{arrived.split('\n').count()}: {cut_short}"])
     }
+  })
+}
+
+test "the leap table and the network file need no line break at their ends" with scenarios {
+  with_tool(() => {
+    write_file("leaps", "#@ 3991593600\n2272060800 10")
+    write_file("network", samples.network_file.trim())
+    write_file("a", "{header}Canberra,South,TERRA,1930:17,1930:617\n")
+    write_file("b", header)
+    expect passes("check a b").stdout.ends_with("\n1 contact, 0 overlaps, 0 short turnarounds.\n")
   })
 }
 

@@ -4,7 +4,7 @@ import ./samples { published_leaps, sample_network }
 fn sheets_for(rows: [Str]) -> List<Text> {
   leaps = published_leaps()
   definitions = sample_network()
-  text = "station,antenna,satellite,start,end\n{rows.join("\n")}"
+  text = "station,antenna,satellite,start,end\n{rows.join("\n")}\n"
   schedule = Schedule.of(contacts.parse(text, definitions, leaps))
   var output = List<u8>()
   Report { schedule, definitions, leaps }.write(bytes => output.extend(bytes))
