@@ -1,27 +1,7 @@
 # Notes
 
 ## Open questions
-SPEC.md is a brief, so the file formats and commands are this program's own. These choices are the
-ones that the owner is most likely to want otherwise.
-
-- **Who owns an antenna?** Here, antennas are shared. They're declared once for the whole network,
-  and any station may book any of them, which is how contacts in different scales come to meet.
-- **How exact is "exactly reversible"?** A 24-hour smear fits 86,401 seconds into 86,400, so no fixed
-  number of decimals can be reversible both ways. Here, nothing is rounded: a time that needs more
-  than nine decimals is written with the rest as a fraction of a nanosecond.
-- **What shape is a smear?** Here, it's linear, and lasts a whole number of hours from 1 to 24. A
-  longer one could run into the next day's.
-- **Do week numbers roll over?** Here, they don't. A station that sends GPS weeks modulo 1,024 needs a
-  scale whose epoch is the latest rollover.
-- **Should a leap table be allowed without a hash?** Here, it is, so that one can be written by hand,
-  and it's then taken on trust. If it lacks its last entries, later civil times are seconds off with no
-  mark. If it begins at a leap second, the rest of that leap's smear is missed, by up to a second.
-- **Should a provisional mark in the input be kept?** Here, it's ignored. So a civil time that's
-  converted to GPS weeks is marked, but loses its mark if that's converted on to atomic seconds, or
-  submitted by an atomic station.
-- **Should there be limits on what a station submits?** Here, there are none. 4,000 contacts that all
-  overlap print 930 MB. Every row on a sheet is padded to its longest name, so one name of 50 KB among
-  10,000 contacts prints 500 MB, and takes as much memory.
+None.
 
 ## Rules that must always hold
 1. A sixty-first second is accepted where the leap table inserts one, and nowhere else.
@@ -37,6 +17,13 @@ ones that the owner is most likely to want otherwise.
 8. A contacts file that's cut off in the middle of a line never gives a sheet.
 
 ## Other rules
+- Antennas are shared. They're declared once for the whole network, and any station may book any.
+- No time is rounded. One that needs more than nine decimals is written with the rest as a fraction of
+  a nanosecond.
+- A smear is linear, and lasts a whole number of hours from 1 to 24.
+- Week numbers don't roll over. A station that sends GPS weeks modulo 1,024 needs a scale whose epoch
+  is the latest rollover.
+- There's no limit on the size of the input.
 - A contact holds its antenna until just before its end, which has to be after its start. Contacts
   that touch don't overlap, and a gap of exactly the turnaround is enough.
 - Each conflicting pair is shown under both contacts, and counted once. A repeated row overlaps
@@ -51,7 +38,8 @@ ones that the owner is most likely to want otherwise.
   exit code, and today's date plays no part.
 - An atomic station's own times are never provisional, though its neighbor at an antenna may be. The
   summary warns whenever any contact is.
-- A time may be given with ` (provisional)` after it, which is ignored.
+- A time may be given with ` (provisional)` after it, which is ignored, since a time that's given in
+  an atomic scale is an exact instant. So it has no mark if it's converted on to another atomic scale.
 - A date and time may have a space in place of the `T`, and may end in `Z` if its scale has no offset.
   Any other zone is refused. There's no daylight saving time.
 - A time before an atomic scale's epoch is negative, as in `-0.25`, or in weeks `-1:604799.75`.
@@ -65,7 +53,7 @@ ones that the owner is most likely to want otherwise.
   entries have to be in order, no later than the expiry, and one second apart in TAI-UTC, either way,
   which stays within 9,999 seconds.
 - A leap table with a `#$` line is taken to be a published one, and needs a `#h` line. Any table with a
-  `#h` line has to match that hash.
+  `#h` line has to match that hash. One with no hash is taken on trust.
 - In a CSV file, the header's case, other columns and the spaces around a cell are ignored. But no
   two columns may have the same name, and a quoted cell can't have spaces outside its quotes. Every bad
   row is reported, unless the CSV itself is broken, as by a row with too few cells or a cell that spans
