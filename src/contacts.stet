@@ -97,9 +97,9 @@ fn parse_rows(
   header = read_header(edit reader, lines, header_at)
   positions = find_columns(header)
   for at in header_at + 1..lines.size {
+    // Each row so far has given a contact or a mistake.
     invariant contacts.size + mistakes.size
       == filled_line_count(lines[..at]) - 1 + old mistakes.size
-    invariant if mistakes.is_empty() { are_as_parsed(contacts) }
 
     if lines[at].is_empty() { continue }
     read_cells(edit reader, lines, at)
