@@ -7,14 +7,19 @@ None.
 1. A sixty-first second is accepted where the leap table inserts one, and nowhere else.
 2. If I convert a time to another scale and back, I get exactly the time that I started with, even
    inside a smear.
-3. I'm told of every overlap and every short turnaround at an antenna, judged in true elapsed time,
-   and of none that isn't real.
+3. `check` tells me of every overlap and every short turnaround at an antenna, judged in true elapsed
+   time, and of none that isn't real.
 4. A civil time beyond the table's expiry is marked provisional, and a time that isn't marked won't
-   change when a later table comes out.
-5. Every contact that I submit is on my sheet once, in my own scale, at the time that I gave.
+   change when a later table comes out. That table may still lead to a different plan, and so to
+   another trimmed time, marked or not. A plan has `check`'s warning whenever `check` would give it.
+5. Every contact that I submit is on my sheet once, in my own scale, at the time that I gave. On a
+   plan's sheet, a trimmed contact has that time beneath its new one.
 6. I never get a sheet that looks clear because some of the input couldn't be read.
 7. If I get sheets, every line after a file's header, unless it's blank, is exactly one contact on them.
 8. A contacts file that's cut off in the middle of a line never gives a sheet.
+9. A plan has no overlap and no short turnaround: `check` accepts its CSV and finds it clear.
+10. A contact never gets time that it didn't ask for, and never loses any to one that comes later in
+    the order of placing.
 
 ## Other rules
 - Antennas are shared. They're declared once for the whole network, and any station may book any.
@@ -26,7 +31,7 @@ None.
 - There's no limit on the size of the input.
 - A contact holds its antenna until just before its end, which has to be after its start. Contacts
   that touch don't overlap, and a gap of exactly the turnaround is enough.
-- Each conflicting pair is shown under both contacts, and counted once. A repeated row overlaps
+- `check` shows each conflicting pair under both contacts, and counts it once. A repeated row overlaps
   itself. One satellite at two antennas at once isn't a conflict.
 - Sheets are in the network file's order, and a station with no contacts still gets one. Contacts on a
   sheet are in order of their starts, and so are the conflicts under each. Ties go by the order of the
@@ -62,3 +67,12 @@ None.
 - A quote that's left open, with no other on a later line, is reported as one that isn't closed.
 - A contacts file with no line break at its end, even an empty one, is reported as cut short, after any
   mistakes in its whole lines. Its unfinished line isn't checked.
+- A priority may have leading zeros, but no sign. A row with a bad priority and another mistake is
+  reported for the other.
+- Input order is that of the files on the command line, and then of their lines.
+- A neighbor whose turnaround ends exactly at a requested edge hasn't set that edge, so it keeps its
+  decimals.
+- `--min` is in true seconds, and a stretch of exactly that length is enough. It may be `0s`.
+- A trimmed time is marked by its own scale alone, so an atomic station's has no mark even if a
+  provisional neighbor set it. The warning goes by the requested times, dropped ones included.
+- A plan's counts have commas between thousands, as `check`'s do.
