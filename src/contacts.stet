@@ -8,6 +8,12 @@ import ./timeline { Instant }
 
 const columns: [Str; 5] = ["station", "antenna", "satellite", "start", "end"]
 
+// 1 is first.
+pub type Priority = u8 where 1 <= it <= 99
+
+// What to do with a file's `priority` column, if it has one.
+pub type Priorities = ignored | used
+
 // It takes up its antenna from `start` until just before `end`.
 pub data Contact {
   station: Size,           // a position in the network's stations
@@ -16,6 +22,7 @@ pub data Contact {
   satellite: Text,
   start: Instant,
   end: Instant,
+  priority: Priority? = none,
 } where start < end
 
 // The contact is at one of the network's stations and antennas, and has that antenna's turnaround.
@@ -36,7 +43,12 @@ spec fn are_as_parsed(contacts: [Contact]) -> Bool {
 // A file with mistakes gives no contacts, since checking only some of them could hide a conflict.
 pub data Rejected { mistakes: List<Mistake> }
 
-pub fn parse(file: [u8], definitions: Network, leaps: LeapTable) -> List<Contact> {
+pub fn parse(
+  file: [u8],
+  definitions: Network,
+  leaps: LeapTable,
+  priorities: Priorities = :ignored,
+) -> List<Contact> {
   claim if succeeds {
     every contact in result { contact.belongs_to(definitions) }
   }
@@ -59,7 +71,13 @@ pub fn parse(file: [u8], definitions: Network, leaps: LeapTable) -> List<Contact
   }
 
   var mistakes = List<Mistake>()
-  contacts = parse_rows(lines_of(whole_lines), definitions, leaps, edit mistakes) catch mistake {
+  contacts = parse_rows(
+    lines_of(whole_lines),
+    definitions,
+    leaps,
+    priorities,
+    edit mistakes,
+  ) catch mistake {
     mistakes.push(mistake)
     []
   }
@@ -79,6 +97,7 @@ fn parse_rows(
   lines: [Str],
   definitions: Network,
   leaps: LeapTable,
+  priorities: Priorities,
   edit mistakes: List<Mistake>,
 ) -> List<Contact> {
   claim if succeeds {
@@ -96,6 +115,7 @@ fn parse_rows(
   header_at = lines.find_where(line => not line.is_empty()) else fail missing_column(columns[0])
   header = read_header(edit reader, lines, header_at)
   positions = find_columns(header)
+  priority_at = if priorities is :used { header.find("priority") } else { none }
   for at in header_at + 1..lines.size {
     // Each row so far has given a contact or a mistake.
     invariant contacts.size + mistakes.size
@@ -105,7 +125,8 @@ fn parse_rows(
     read_cells(edit reader, lines, at)
     if reader.row.size != header.size { fail broken_csv(at, :wrong_cell_count) }
     row = positions.map(position => reader.row[position].trim())
-    contacts.push(parse_row(row, definitions, leaps)) catch invalid {
+    priority = if priority_at is some(position) { reader.row[position].trim() } else { "" }
+    contacts.push(parse_row(row, priority, definitions, leaps)) catch invalid {
       mistakes.push(Mistake { line: at + 1, message: invalid.message })
     }
   }
@@ -162,7 +183,7 @@ fn find_columns(header: [Text]) -> List<Int> {
   columns.map(column => header.find(column) else fail missing_column(column))
 }
 
-fn parse_row(row: [Str], definitions: Network, leaps: LeapTable) -> Contact {
+fn parse_row(row: [Str], priority_text: Str, definitions: Network, leaps: LeapTable) -> Contact {
   claim if succeeds {
     row.size == 5
       and result.belongs_to(definitions)
@@ -191,5 +212,15 @@ fn parse_row(row: [Str], definitions: Network, leaps: LeapTable) -> Contact {
   }
 
   turnaround = definitions.antennas.value_at(antenna)
-  Contact { station, antenna, turnaround, satellite, start, end }
+  priority = parse_priority(priority_text)
+  Contact { station, antenna, turnaround, satellite, start, end, priority }
+}
+
+fn parse_priority(text: Str) -> Priority? {
+  if text.is_empty() { return none }
+  if text.parse_digits(10) is some(number) and Priority.of(number) is some(priority) {
+    return priority
+  }
+
+  fail Invalid { message: "the priority '{text}' isn't a number from 1 to 99" }
 }

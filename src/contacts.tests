@@ -3,10 +3,10 @@ import ./timeline { ticks_per_second }
 
 const header = "station,antenna,satellite,start,end\n"
 
-fn complaints(text: [u8]) -> List<Text> {
+fn complaints(text: [u8], priorities: Priorities = :ignored) -> List<Text> {
   leaps = published_leaps()
   definitions = sample_network()
-  _ = parse(text, definitions, leaps) catch rejected {
+  _ = parse(text, definitions, leaps, priorities) catch rejected {
     return rejected.mistakes.map(mistake => mistake.describe("in"))
   }
 
@@ -163,4 +163,39 @@ test "every line after the header is one contact, or the first that isn't a row 
     expect parse(text, sample_network(), published_leaps()).map(contact => copy contact.satellite)
       == satellites
   }
+}
+
+fn with_priorities(cells: [Str]) -> Text {
+  rows = cells.map(cell => "{cell},Canberra,North,AQUA,1:0,1:9\n")
+  " Priority ,{header}{rows.join("")}"
+}
+
+fn priorities_in(text: Str, priorities: Priorities) -> List<Priority?> {
+  parse(text, sample_network(), published_leaps(), priorities).map(contact => contact.priority)
+}
+
+test "a priority is a number from 1 to 99, or is left out" {
+  text = with_priorities(["1", "99", "", " ", " 07 ", `"10"`, "{"0".repeat(30)}5"])
+  expect priorities_in(text, :used) == [1, 99, none, none, 7, 10, 5]
+  expect priorities_in("{header}Canberra,North,AQUA,1:0,1:9\n", :used) == [none]
+}
+
+test "any other priority is refused at its line, unless priorities are ignored" {
+  bad = each(
+    "0",
+    "00",
+    "100",
+    "257",
+    "+1",
+    "-1",
+    "1.0",
+    "1 2",
+    "1_0",
+    "high",
+    "٣",
+    "18446744073709551617",
+  )
+  text = with_priorities(["1", bad])
+  expect complaints(text, :used) == ["in:3: the priority '{bad}' isn't a number from 1 to 99"]
+  expect priorities_in(text, :ignored) == [none, none]
 }

@@ -87,7 +87,7 @@ spec fn parsed_contacts() -> [Contact] {
 
 spec fn was_parsed(file: cli.File) -> Bool {
   any io.read(path, _) returned whole {
-    path == file.path() and any contacts.parse(parsed, _, _) returned _ { parsed == whole }
+    path == file.path() and any contacts.parse(parsed, _, _, _) returned _ { parsed == whole }
   }
 }
 
