@@ -13,6 +13,9 @@ pub type Timebase = utc | smeared(Smear) | atomic_since(Epoch)
 // time in a minute's sixty-first second has the count of the second before, and `is_leap_second`.
 pub data Reading { count: Count, is_leap_second: Bool = false }
 
+// The ticks at which one of a clock's seconds starts and ends. Either may be off the timeline.
+data Second { start: i128, end: i128 }
+
 pub table Refusal | message: Str {
   not_inserted    | "is a sixty-first second, but the leap table inserts none there"
   removed         | "is in a second that the leap table removes"
@@ -90,6 +93,26 @@ pub fn Timebase.reading_at(self, instant: Instant, leaps: LeapTable) -> Reading 
     :smeared(smear) => Reading { count: smear.count_at(instant, leaps) }
     :atomic_since(epoch) => Reading { count: Count.of(instant).plus(-epoch) }
   }
+}
+
+// The latest time at or before the instant at which the clock shows a whole second, in ticks.
+pub fn Timebase.round_down(self, instant: Instant, leaps: LeapTable) -> i128 {
+  @second_at(instant, leaps).start
+}
+
+// The earliest time at or after the instant at which the clock shows a whole second, in ticks.
+pub fn Timebase.round_up(self, instant: Instant, leaps: LeapTable) -> i128 {
+  second = @second_at(instant, leaps)
+  if second.start == instant { instant } else { second.end }
+}
+
+// The clock's own second that an instant is in. A reading's fraction is out of the clock's pace at
+// the time, which lasts for the whole second, since a smear starts and stops on whole seconds.
+fn Timebase.second_at(self, instant: Instant, leaps: LeapTable) -> Second {
+  count = @reading_at(instant, leaps).count
+  pace = count.rest.denominator
+  start = instant - count.nanos.floor_mod(nanos_per_second) * pace - count.rest.numerator
+  Second { start, end: start + nanos_per_second * pace }
 }
 
 // Whether what the clock shows at this instant depends on leap seconds that aren't yet announced.

@@ -109,3 +109,48 @@ test "readings are placed where a plain sum of the leaps puts them" (
     }
   }
 }
+
+test "a time rounds to either end of a leap second, or across a removed one" {
+  leap = (start_of_2017 + 36) * ticks_per_second
+  for instant in [leap + 1, leap + ticks_per_second - 1] {
+    expect Timebase.utc.round_down(instant, published_leaps()) == leap
+    expect Timebase.utc.round_up(instant, published_leaps()) == leap + ticks_per_second
+  }
+
+  leaps = leaps_with_removal()
+  midnight = Timebase.utc.place(at(start_of_2021), leaps)
+  expect Timebase.utc.round_up(midnight - 1, leaps) == midnight
+  expect Timebase.utc.round_down(midnight - 1, leaps)
+    == Timebase.utc.place(at(start_of_2021 - 2), leaps)
+}
+
+// The clock's second that starts at `seconds` is whole, and all that's inside it rounds to an end.
+fn expect_rounding(timebase: Timebase, seconds: Int, leaps: LeapTable) {
+  start = timebase.place(at(seconds), leaps)
+  end = timebase.place(at(seconds + 1), leaps)
+  expect timebase.round_down(start, leaps) == start
+  expect timebase.round_up(start, leaps) == start
+  for instant in [start + 1, start + ticks_per_nano, (start + end) / 2, end - 1] {
+    expect timebase.round_down(instant, leaps) == start
+    expect timebase.round_up(instant, leaps) == end
+  }
+}
+
+test "an atomic clock's seconds go by its epoch, even before it" {
+  timebase = Timebase.atomic_since(start_of_2017 * nanos_per_second + each(0, 1, 250_000_000))
+  expect_rounding(timebase, each(-2, -1, 0, 35, 36), published_leaps())
+}
+
+test "a smeared clock's seconds are its own, in a smear and at its ends" (
+  week: Week,
+  smear: Smear,
+  second: SecondOfDay,
+) {
+  known = table_of(week)
+  length = smear.hours * 3600
+  for day in first_day + 1..=first_day + week.size {
+    for into_smear in [-1, 0, second, length - 1, length] {
+      expect_rounding(:smeared(smear), day * 86_400 - smear.lead_seconds + into_smear, known)
+    }
+  }
+}
