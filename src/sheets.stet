@@ -1,14 +1,9 @@
-// Writes each station's sheet, with every time in that station's own scale.
-import time
-import unicode
+// Writes the sheets that `check` prints, with every conflict under both of its contacts.
 import ./conflicts { Conflict, Schedule, trouble_between }
 import ./contacts { Contact }
+import ./layout { Layout }
 import ./leaps { LeapTable }
 import ./network { Network }
-import ./notation { format_elapsed }
-import ./scales { Scale }
-
-const heading: List<Text> = ["Start", "End", "Elapsed", "Antenna", "Satellite", "Status"]
 
 pub data Report { schedule: read Schedule, definitions: read Network, leaps: read LeapTable }
 
@@ -64,14 +59,8 @@ pub fn Report.write<E>(self, add: fn([u8]) fails E) {
       if contact.station == station { positions.has(at) }
     }
 
-    scale = @definitions.stations.value_at(station)
-    add("{@definitions.stations.key_at(station)}, in scale {scale.name} ({scale.definition})\n")
-    if positions.is_empty() {
-      add("  No contacts.\n")
-    } else {
-      @write_table(positions, rivals, add)
-    }
-
+    add("{@layout().title(station)}\n")
+    @write_table(positions, rivals, add)
     add("\n")
   }
 
@@ -90,8 +79,7 @@ fn Report.write_table<E>(self, positions: [Int], rivals: [List<Int>], add: fn([u
     }
   }
 
-  rows = [copy heading] + positions.map(at => @row(at, rivals[at].is_empty()))
-  aligned = unicode.format_table(rows, [])
+  aligned = layout.align(positions.map(at => @row(at, rivals[at].is_empty())))
   lines = aligned.lines()
   add("  {lines[0]}\n")
   for index, at in positions {
@@ -155,9 +143,7 @@ fn Report.contacts_by_station(self) -> List<List<Int>> {
   groups
 }
 
-fn Report.scale_of(self, contact: Contact) -> read Scale {
-  @definitions.stations.value_at(contact.station)
-}
+fn Report.layout(self) -> Layout { Layout { definitions: @definitions, leaps: @leaps } }
 
 fn Report.row(self, at: Int, is_clear: Bool) -> List<Text> {
   // The times are the contact's, in its own station's scale.
@@ -169,34 +155,12 @@ fn Report.row(self, at: Int, is_clear: Bool) -> List<Text> {
 
   claim (result[5] == "ok") == is_clear
 
-  contact = @schedule.contacts[at]
-  scale = @scale_of(contact)
-  [
-    scale.show(contact.start, scale, @leaps),
-    scale.show(contact.end, scale, @leaps),
-    format_elapsed(contact.end - contact.start),
-    @definitions.antennas.key_at(contact.antenna),
-    contact.satellite,
-    if is_clear { "ok" } else { "CONFLICT" },
-  ]
+  @layout().row(@schedule.contacts[at], if is_clear { "ok" } else { "CONFLICT" })
 }
 
 // Describes a conflict for the station that has the contact at `at`.
 fn Report.describe_conflict(self, at: Int, rival_at: Int) -> Text {
-  contact = @schedule.contacts[at]
-  rival = @schedule.contacts[rival_at]
-  problem = match trouble_between(contact, rival) {
-    :overlap(length) => "overlap of {format_elapsed(length)} with"
-    :short_turnaround(gap) => {
-      side = if rival.start < contact.start { "after" } else { "before" }
-      "short turnaround of {format_elapsed(gap)} (needs {format_elapsed(contact.turnaround)}) {side}"
-    }
-  }
-
-  scale = @scale_of(contact)
-  start = scale.show(rival.start, @scale_of(rival), @leaps)
-  end = scale.show(rival.end, @scale_of(rival), @leaps)
-  "{problem} {rival.satellite} of {@definitions.stations.key_at(rival.station)}, {start} to {end}"
+  @layout().describe_conflict(@schedule.contacts[at], @schedule.contacts[rival_at])
 }
 
 fn Report.summary(self) -> Text {
@@ -213,11 +177,6 @@ fn Report.summary(self) -> Text {
   ]
 
   var text = "{totals.join(", ")}.\n"
-  if all.any(contact => @scale_of(contact).timebase.is_provisional(contact.end, @leaps)) {
-    expiry = time.Date.from_day_number(@leaps.expiry)
-    text.add("Some contacts are provisional, since the leap table's expiry is {expiry}. ")
-    text.add("A new leap second could change what they conflict with.\n")
-  }
-
+  if all.any(contact => @layout().is_provisional(contact)) { text.add("{@layout().warning()}\n") }
   text
 }
