@@ -7,6 +7,7 @@ import ./leaps { LeapTable }
 import ./network { Network }
 import ./notation { format_elapsed }
 import ./scales { Scale }
+import ./timeline { Instant }
 
 const heading: List<Text> = ["Start", "End", "Elapsed", "Antenna", "Satellite", "Status"]
 
@@ -26,11 +27,16 @@ fn Layout.scale_of(self, contact: Contact) -> read Scale {
   @definitions.stations.value_at(contact.station)
 }
 
-pub fn Layout.row(self, contact: Contact, status: Str) -> List<Text> {
+// Writes one of a contact's own times.
+pub fn Layout.show(self, instant: Instant, contact: Contact) -> Text {
   scale = @scale_of(contact)
+  scale.show(instant, scale, @leaps)
+}
+
+pub fn Layout.row(self, contact: Contact, status: Str) -> List<Text> {
   [
-    scale.show(contact.start, scale, @leaps),
-    scale.show(contact.end, scale, @leaps),
+    @show(contact.start, contact),
+    @show(contact.end, contact),
     format_elapsed(contact.end - contact.start),
     @definitions.antennas.key_at(contact.antenna),
     contact.satellite,

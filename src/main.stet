@@ -3,12 +3,16 @@ import cli
 import io
 import system
 import ./conflicts { Schedule }
-import ./contacts { Contact }
+import ./contacts { Contact, Priorities }
+import ./layout { Layout }
 import ./leap_file
 import ./leaps { LeapTable }
 import ./network { Network }
+import ./plan_sheets { PlanReport }
+import ./plans { Plan }
 import ./scales { Scale }
 import ./sheets { Report }
+import ./timeline { ticks_per_nano }
 
 // No sheet is written once any input has turned out to be unreadable or wrong.
 claim before Report.write(_, _) { is_all_input_good() }
@@ -30,10 +34,15 @@ data Options {
 
 type Command =
   | check(files: Files)                // print each station's sheet, from CSV files of contacts
+  | plan(files: Files, Planning)       // settle the conflicts, by trimming or dropping contacts
   | convert(times: Times, Conversion)  // write times in another scale
 
 type Files = List<cli.File> where it.size > 0
 type Times = List<Text> where it.size > 0
+
+data Planning {
+  min: Text = "60s",  // drop a contact rather than trim it to less than this
+}
 
 data Conversion {
   from: Text,  // the scale that the times are in
@@ -41,6 +50,7 @@ data Conversion {
 }
 
 Options is cli.Cli { command as "COMMAND" }
+Planning is cli.Cli { min as "--min LENGTH" }
 Conversion is cli.Cli { from as "--from SCALE", to as "--to SCALE" }
 
 table Outcome | exit_code: u8 {
@@ -101,7 +111,12 @@ spec fn are_last_lines_whole() -> Bool {
 }
 
 // Goes through all the files before it fails, so that one run shows every mistake.
-fn read_contacts(files: [cli.File], definitions: Network, leaps: LeapTable) -> List<Contact> {
+fn read_contacts(
+  files: [cli.File],
+  definitions: Network,
+  leaps: LeapTable,
+  priorities: Priorities,
+) -> List<Contact> {
   claim if succeeds {
     every contact in result { contact.belongs_to(definitions) }
   }
@@ -112,7 +127,7 @@ fn read_contacts(files: [cli.File], definitions: Network, leaps: LeapTable) -> L
 
   var all = List<Contact>(), messages = List<Text>()
   for file in files {
-    all.append(contacts.parse(read_bytes(file), definitions, leaps)) catch failure {
+    all.append(contacts.parse(read_bytes(file), definitions, leaps, priorities)) catch failure {
       match failure {
         BadInput(bad) => messages.extend(bad.messages)
         contacts.Rejected(rejected) =>
@@ -136,9 +151,26 @@ fn check(files: [cli.File], definitions: Network, leaps: LeapTable) -> Outcome {
   // No sheet comes from a file that stops in the middle of a line.
   claim before Report.write(_, _) { are_last_lines_whole() }
 
-  schedule = Schedule.of(read_contacts(files, definitions, leaps))
+  schedule = Schedule.of(read_contacts(files, definitions, leaps, :ignored))
   io.with_stdout(add => Report { schedule, definitions, leaps }.write(add))
   if schedule.conflicts.is_empty() { :clear } else { :conflicts }
+}
+
+fn make_plan(
+  files: [cli.File],
+  planning: Planning,
+  definitions: Network,
+  leaps: LeapTable,
+) -> Outcome {
+  nanos = scales.parse_length(planning.min) catch invalid {
+    fail bad_input("--min: {invalid.message}")
+  }
+
+  shortest = i128(nanos) * ticks_per_nano
+  plan = Plan.of(read_contacts(files, definitions, leaps, :used), shortest, definitions, leaps)
+  report = PlanReport { plan, layout: Layout { definitions, leaps } }
+  io.with_stdout(add => report.write_sheets(add))
+  if plan.keeps_all() { :clear } else { :conflicts }
 }
 
 fn find_scale(definitions: Network, name: Str) -> Scale {
@@ -159,6 +191,7 @@ fn run(options: Options) -> Outcome {
   definitions = read_network(options.network, leaps)
   match options.command {
     :check(files) => check(files, definitions, leaps)
+    :plan(files, planning) => make_plan(files, planning, definitions, leaps)
     :convert(times, conversion) => {
       source = find_scale(definitions, conversion.from)
       convert(times, source, find_scale(definitions, conversion.to), leaps)

@@ -23,6 +23,12 @@ pub fn Placement.time(self) -> Stretch? {
   }
 }
 
+// The contact with the times that it gets, if any.
+pub fn Placement.planned(self) -> Contact? {
+  time = try @time()
+  Contact { ..@asked, start: time.start, end: time.end }
+}
+
 // The placements are in the order of placing, so a position in them is called a turn.
 pub type Plan { pub readonly placements: List<Placement> }
 
