@@ -8,6 +8,7 @@ import ./layout { Layout }
 import ./leap_file
 import ./leaps { LeapTable }
 import ./network { Network }
+import ./plan_csv
 import ./plan_sheets { PlanReport }
 import ./plans { Plan }
 import ./scales { Scale }
@@ -42,6 +43,7 @@ type Times = List<Text> where it.size > 0
 
 data Planning {
   min: Text = "60s",  // drop a contact rather than trim it to less than this
+  csv: Bool,          // print a contacts file in place of the sheets
 }
 
 data Conversion {
@@ -169,7 +171,13 @@ fn make_plan(
   shortest = i128(nanos) * ticks_per_nano
   plan = Plan.of(read_contacts(files, definitions, leaps, :used), shortest, definitions, leaps)
   report = PlanReport { plan, layout: Layout { definitions, leaps } }
-  io.with_stdout(add => report.write_sheets(add))
+  if planning.csv {
+    io.with_stdout(add => plan_csv.write(plan, report.layout, add))
+    io.print_error(report.summary())
+  } else {
+    io.with_stdout(add => report.write_sheets(add))
+  }
+
   if plan.keeps_all() { :clear } else { :conflicts }
 }
 

@@ -24,11 +24,18 @@ passes() { "$PROGRAM" --leaps "$examples/leap-seconds.list" --network "$examples
 expect_exit 1 passes check "$examples/contacts.csv"
 diff "$examples/sheets.txt" out
 
+expect_exit 1 passes plan "$examples/contacts.csv" --csv
+expect_text err '5 contacts, 3 kept, 2 trimmed, 0 dropped.'
+mv out planned
+expect_exit 0 passes check planned
+
 # Sheets that were lost mustn't pass for a verdict.
 if [ -w /dev/full ]; then
   to_full_disk() { "$@" > /dev/full; }
-  expect_exit 3 to_full_disk passes check "$examples/contacts.csv"
-  expect_text err 'the output is incomplete'
+  for command in check plan 'plan --csv'; do
+    expect_exit 3 to_full_disk passes $command "$examples/contacts.csv"
+    expect_text err 'the output is incomplete'
+  done
 fi
 
 # Nor must sheets whose reader has gone. These are far more than a pipe holds.
@@ -36,8 +43,10 @@ awk 'BEGIN {
   print "station,antenna,satellite,start,end"
   for (i = 0; i < 50000; i++) print "Canberra,North,S," i ":0," i ":600"
 }' > many
-{ code=0; passes check many || code=$?; echo "$code" > code; } | head -n 1 > /dev/null
-echo 141 | diff - code
+for command in check plan 'plan --csv'; do
+  { code=0; passes $command many || code=$?; echo "$code" > code; } | head -n 1 > /dev/null
+  echo 141 | diff - code
+done
 
 expect_exit 0 passes convert --from utc --to cloud 2016-12-31T23:59:60
 expect_exit 0 passes convert --from cloud --to utc "$(cat out)"
