@@ -234,12 +234,13 @@ test "every contact is on its own station's sheet once, as it was given" (submis
   })
 }
 
-// A plain model of `check`, which shares no code with it. Its times are whole seconds after
-// 2016-12-31T23:55:00 UTC, so the leap second is number 300.
+// A plain model of `check`, which shares no code with it. Its times are half seconds after
+// 2016-12-31T23:55:00 UTC, so the leap second starts at 600.
 table Site | definition: Str {
   tokyo    | "civil offset +09:00"
   mojave   | "atomic epoch 2017-01-01T00:00:00 UTC"
   perth    | "weeks epoch 1980-01-06T00:00:00 UTC"
+  quito    | "atomic epoch 2017-01-01T00:00:00.5 UTC"
 }
 
 table Dish | turnaround: Int {
@@ -248,15 +249,24 @@ table Dish | turnaround: Int {
   array    | 0
 }
 
-fn Site.time_at(self, second: Int) -> Text {
+fn in_seconds(halves: Int) -> Text {
+  "{if halves < 0 { "-" } else { "" }}{halves.abs() / 2}{if halves % 2 != 0 { ".5" } else { "" }}"
+}
+
+fn Site.time_at(self, half: Int) -> Text {
+  second = half / 2
+  decimals = if half % 2 == 1 { ".5" } else { "" }
   match self {
-    :tokyo if second == 300 => "2017-01-01T08:59:60"
+    :tokyo if second == 300 => "2017-01-01T08:59:60{decimals}"
     :tokyo => {
       clock = (8 * 60 + 55) * 60 + (if second > 300 { second - 1 } else { second })
-      "2017-01-01T0{clock / 3600}:{(clock / 60 % 60).zero_pad(2)}:{(clock % 60).zero_pad(2)}"
+      minute = "2017-01-01T0{clock / 3600}:{(clock / 60 % 60).zero_pad(2)}"
+      "{minute}:{(clock % 60).zero_pad(2)}{decimals}"
     }
-    :mojave => "{second - 301}"
-    :perth => if second < 283 { "1929:{604_800 + second - 283}" } else { "1930:{second - 283}" }
+    :mojave => in_seconds(half - 602)
+    :perth if second < 283 => "1929:{604_800 + second - 283}{decimals}"
+    :perth => "1930:{second - 283}{decimals}"
+    :quito => in_seconds(half - 603)
   }
 }
 
@@ -269,37 +279,43 @@ data Pass { site: Site, dish: Dish, satellite: Text, start: Int, end: Int }
 fn model_trouble(pass: Pass, other: Pass) -> Text? {
   if pass.satellite == other.satellite or pass.dish != other.dish { return none }
   var both = 0
-  for second in pass.start..pass.end {
-    if other.start <= second < other.end { both += 1 }
+  for half in pass.start..pass.end {
+    if other.start <= half < other.end { both += 1 }
   }
 
-  if both > 0 { return "overlap of {both} s with" }
+  if both > 0 { return "overlap of {in_seconds(both)} s with" }
   (gap, side) = if other.end <= pass.start {
     (pass.start - other.end, "after")
   } else {
     (other.start - pass.end, "before")
   }
 
-  if gap >= pass.dish.turnaround { return none }
-  "short turnaround of {gap} s (needs {pass.dish.turnaround} s) {side}"
+  if gap >= pass.dish.turnaround * 2 { return none }
+  "short turnaround of {in_seconds(gap)} s (needs {pass.dish.turnaround} s) {side}"
 }
 
-fn model_sheet(site: Site, all: [Pass]) -> List<Text> {
-  own = all.filter(pass => pass.site == site)
+// A line for each of the others that conflicts with the pass.
+fn model_troubles(pass: Pass, others: [Pass]) -> List<Text> {
+  others.filter_map(other => {
+    times = "{pass.site.time_at(other.start)} to {pass.site.time_at(other.end)}"
+    model_trouble(pass, other).map(text => "{text} {other.satellite} of {other.site}, {times}")
+  })
+}
+
+// A row, and the lines under it.
+data Item { pass: Pass, status: Text, notes: List<Text> }
+
+fn model_sheet(site: Site, items: [Item]) -> List<Text> {
+  own = items.filter(item => item.pass.site == site)
   var lines: List<Text> = ["{site}, in scale {site}-time ({site.definition})"]
   lines.push(
     if own.is_empty() { "No contacts." } else { "Start End Elapsed Antenna Satellite Status" }
   )
-  for pass in own {
-    troubles = all.filter_map(other => {
-      times = "{site.time_at(other.start)} to {site.time_at(other.end)}"
-      model_trouble(pass, other).map(text => "{text} {other.satellite} of {other.site}, {times}")
-    })
-
-    times = "{site.time_at(pass.start)} {site.time_at(pass.end)} {pass.end - pass.start} s"
-    status = if troubles.is_empty() { "ok" } else { "CONFLICT" }
-    lines.push("{times} {pass.dish} {pass.satellite} {status}")
-    lines.append(troubles)
+  for item in own {
+    Pass { dish, satellite, start, end, .. } = item.pass
+    times = "{site.time_at(start)} {site.time_at(end)} {in_seconds(end - start)} s"
+    lines.push("{times} {dish} {satellite} {item.status}")
+    lines.extend(item.notes)
   }
 
   lines + [""]
@@ -307,7 +323,12 @@ fn model_sheet(site: Site, all: [Pass]) -> List<Text> {
 
 fn model_output(all: [Pass]) -> List<Text> {
   in_order = all.sorted_by(pass => (pass.start, Int(pass.dish)))
-  lines = Site.all.flat_map(site => model_sheet(site, in_order))
+  items = in_order.map(pass => {
+    notes = model_troubles(pass, in_order)
+    Item { pass, status: if notes.is_empty() { "ok" } else { "CONFLICT" }, notes }
+  })
+
+  lines = Site.all.flat_map(site => model_sheet(site, items))
   overlaps = lines.count(line => line.starts_with("overlap")) / 2
   short = lines.count(line => line.starts_with("short")) / 2
   totals = [
@@ -337,8 +358,8 @@ fn expect_model_output(bookings: [Booking]) {
       site,
       dish,
       satellite: "S{index}",
-      start: slot * 20,
-      end: (slot + 1 + more_slots) * 20,
+      start: slot * 40,
+      end: (slot + 1 + more_slots) * 40,
     }
 
     row = "{site},{dish},{pass.satellite},{site.time_at(pass.start)},{site.time_at(pass.end)}\n"
@@ -665,5 +686,113 @@ test "--csv quotes a name only for a comma or a quote, and reads back the same" 
     expect passes("plan a --csv")
       == CommandResult { stdout: planned, stderr: "1 contact, 1 kept, 0 trimmed, 0 dropped.\n" }
     expect passes("check a").exit_code == 0
+  })
+}
+
+// A plain model of `plan`, on the times and sheets of the model of `check`. A request's edges are a
+// few half seconds past its slots', so that stretches often tie or nearly do.
+type Nudge = Int where 0 <= it <= 3
+type Rank = Int where 0 <= it <= 3
+const priority_cells: [Str; 4] = ["1", "9", "99", ""]
+
+data Request { booking: Booking, start_nudge: Nudge, end_nudge: Nudge, rank: Rank }
+type Requests = List<Request> where it.size <= 10
+data Asked { position: Int, pass: Pass, rank: Rank }
+
+table Shortest | option: Str   | halves: Int {
+  usual        | ""            | 120
+  any_length   | "--min 0s"    | 0
+  one_slot     | "--min 20s"   | 40
+  fractional   | "--min 19.5s" | 39
+}
+
+// Goes through the request half a second at a time, to find each run of free time.
+fn model_stretches(pass: Pass, placed: [Pass]) -> List<Pass> {
+  var found = List<Pass>(), run_start = pass.start
+  for half in pass.start..=pass.end {
+    piece = Pass { ..pass, start: half, end: half + 1 }
+    if half < pass.end and placed.all(other => is_model_clear(piece, other)) { continue }
+    var start = run_start, end = half
+    if start != pass.start and pass.site.time_at(start).has('.') { start += 1 }
+    if end != pass.end and pass.site.time_at(end).has('.') { end -= 1 }
+    if start < end { found.push(Pass { ..pass, start, end }) }
+    run_start = half + 1
+  }
+
+  found
+}
+
+fn is_model_clear(pass: Pass, other: Pass) -> Bool {
+  needed = pass.dish.turnaround * 2
+  pass.dish != other.dish or pass.end + needed <= other.start or other.end + needed <= pass.start
+}
+
+fn model_placing(pass: Pass, placed: [Pass], shortest: Shortest) -> Item {
+  notes = model_troubles(pass, placed.sorted_by(other => other.start))
+  if notes.is_empty() { return Item { pass, status: "ok", notes } }
+  by_length = model_stretches(pass, placed).sorted_by(part => (part.start - part.end, part.start))
+  if by_length.first() is some(best) and best.end - best.start >= shortest.halves {
+    asked_for = "asked for {pass.site.time_at(pass.start)} to {pass.site.time_at(pass.end)}"
+    return Item { pass: best, status: "TRIMMED", notes: [asked_for] + notes }
+  }
+
+  Item { pass, status: "DROPPED", notes }
+}
+
+// An item for each contact, in input order.
+fn model_plan(all: [Asked], shortest: Shortest) -> List<Item> {
+  var placed = List<Pass>(), items = List<(Int, Item)>()
+  for asked in all.sorted_by(asked => (asked.rank, asked.pass.start, asked.position)) {
+    item = model_placing(asked.pass, placed, shortest)
+    if item.status != "DROPPED" { placed.push(item.pass) }
+    items.push((asked.position, item))
+  }
+
+  items.sorted_by(pair => pair.0).map(pair => pair.1)
+}
+
+fn model_line(pass: Pass, rank: Rank) -> Text {
+  times = "{pass.site.time_at(pass.start)},{pass.site.time_at(pass.end)}"
+  "{pass.site},{pass.dish},{pass.satellite},{times},{priority_cells[rank]}\n"
+}
+
+test "plan prints what a plain model does, and check finds its CSV clear" (
+  requests: Requests,
+  shortest: Shortest,
+) with scenarios {
+  var files = [copy ranked_header, copy ranked_header], all = List<Asked>()
+  for position, request in requests.sorted_by(request => not request.booking.is_in_first_file) {
+    Booking { site, dish, slot, more_slots, is_in_first_file } = request.booking
+    start = slot * 40 + request.start_nudge
+    end = (slot + 1 + more_slots) * 40 + request.end_nudge
+    pass = Pass { site, dish, satellite: "S{position}", start, end }
+    files[if is_in_first_file { 0 } else { 1 }].add(model_line(pass, request.rank))
+    all.push(Asked { position, pass, rank: request.rank })
+  }
+
+  items = model_plan(all, shortest)
+  counts = ["ok", "TRIMMED", "DROPPED"].map(status => items.count(item => item.status == status))
+  summary = "{all.size.with_noun("contact", "contacts")}, "
+    + "{counts[0]} kept, {counts[1]} trimmed, {counts[2]} dropped."
+  exit_code: u8 = if counts[0] == all.size { 0 } else { 1 }
+  in_order = items.sorted_by(item => (item.pass.start, Int(item.pass.dish)))
+  var stdout = copy ranked_header
+  for position, item in items {
+    if item.status != "DROPPED" { stdout.add(model_line(item.pass, all[position].rank)) }
+  }
+
+  with_tool(() => {
+    write_file("network", model_network())
+    write_file("a", files[0])
+    write_file("b", files[1])
+    planned = passes("plan a b {shortest.option}")
+    expect planned.stdout.lines().map(line => line.words().list().join(" "))
+      == Site.all.flat_map(site => model_sheet(site, in_order)) + [summary]
+    expect planned.exit_code == exit_code
+    expect passes("plan a b --csv {shortest.option}")
+      == CommandResult { exit_code, stdout, stderr: "{summary}\n" }
+
+    write_file("planned", stdout)
+    expect passes("check planned").exit_code == 0
   })
 }
