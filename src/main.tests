@@ -796,3 +796,33 @@ test "plan prints what a plain model does, and check finds its CSV clear" (
     expect passes("check planned").exit_code == 0
   })
 }
+
+test "a plan across a smear has no odd edges, and is clear and settled" (submissions: Submissions)
+    with scenarios {
+  names = ["Kiruna", "Goldstone", "Canberra", "Dublin"]
+  var input = copy header
+  for index, submission in submissions {
+    Submission { station, is_north, start, end } = submission
+    clock = station.before_leap
+    antenna = if is_north { "North" } else { "South" }
+    times = "{clock}{min(start, end)}.25,{clock}{max(start, end)}.75"
+    input.add("{names[Int(station)]},{antenna},S{index},{times}\n")
+  }
+
+  with_tool(() => {
+    write_file("network", samples.network_file.utf8_lossy().replace("2m", "1.1s"))
+    write_file("a", input)
+    planned = passes("plan a --csv --min 0s").stdout
+    for line in planned.lines()[1..] {
+      [_, _, _, start, end, _] = line.split(',').list() else panic("a line has six cells")
+      expect start.ends_with(".25") or not start.has('.')
+      expect end.ends_with(".75") or not end.has('.')
+    }
+
+    write_file("planned", planned)
+    expect passes("check planned").exit_code == 0
+    again = passes("plan planned --csv")
+    expect again.exit_code == 0
+    expect again.stdout == planned
+  })
+}

@@ -1,5 +1,6 @@
 #!/bin/sh
 # Checks a large schedule that runs through a smear, and a small one where everything conflicts.
+# Then plans half a million contacts at one antenna.
 set -eu
 
 examples=$(dirname "$0")/../examples
@@ -7,12 +8,14 @@ count=${CONTACTS:-200000}
 
 with_commas() { echo "$1" | sed -E -e :again -e 's/([0-9])([0-9]{3})(,|$)/\1,\2\3/' -e 't again'; }
 
-# Runs check, and expects exit code 1 and this summary.
+passes() { "$PROGRAM" --leaps "$examples/leap-seconds.list" --network network "$@"; }
+
+# Runs a command, and expects exit code 1 and this summary.
 expect_summary() {
   code=0
-  "$PROGRAM" --leaps "$examples/leap-seconds.list" --network network check contacts > out || code=$?
+  passes "$1" contacts > out || code=$?
   test "$code" = 1
-  echo "$1" > expected
+  echo "$2" > expected
   tail -n 1 out | diff expected -
 }
 
@@ -36,10 +39,44 @@ awk -v count="$count" '
     }
   }' > contacts
 short=$(with_commas $((count / 2)))
-expect_summary "$(with_commas "$count") contacts, 0 overlaps, $short short turnarounds."
+expect_summary check "$(with_commas "$count") contacts, 0 overlaps, $short short turnarounds."
 
 awk 'BEGIN {
   print "station,antenna,satellite,start,end"
   for (i = 0; i < 500; i++) print "Canberra,North,S" i ",1930:0,1930:600"
 }' > contacts
-expect_summary "500 contacts, 124,750 overlaps, 0 short turnarounds."
+expect_summary check "500 contacts, 124,750 overlaps, 0 short turnarounds."
+
+# Expects this summary of a plan, and that check finds this many contacts in its CSV, all clear.
+expect_plan() {
+  expect_summary plan "$1"
+  code=0
+  passes plan contacts --csv > planned 2> err || code=$?
+  test "$code" = 1
+  diff expected err
+  passes check planned > out
+  echo "$2, 0 overlaps, 0 short turnarounds." > expected
+  tail -n 1 out | diff expected -
+}
+
+# Each hour has four contacts, of which two are kept, one is trimmed to fit between them, and one is
+# dropped. The hours are shuffled and their priorities differ, so most are placed among others.
+awk 'BEGIN {
+  print "station,antenna,satellite,start,end,priority"
+  row = "Goldstone,North,S%d,%d.5,%d.5,%s\n"
+  for (i = 0; i < 125000; i++) {
+    s = 1500000000 + i * 7919 % 125000 * 3600
+    printf row, i, s + 500, s + 900, ""
+    printf row, i, s + 300, s + 1500, 51 + i % 49
+    printf row, i, s, s + 600, 1 + i % 50
+    printf row, i, s + 1200, s + 1800, 50 - i % 47
+  }
+}' > contacts
+expect_plan "500,000 contacts, 250,000 kept, 125,000 trimmed, 125,000 dropped." "375,000 contacts"
+
+# Every pair of these conflicts, but each has only one rival that was placed.
+awk 'BEGIN {
+  print "station,antenna,satellite,start,end,priority"
+  for (i = 0; i < 500000; i++) print "Canberra,North,S" i ",1930:0,1930:600," 99 - i % 99
+}' > contacts
+expect_plan "500,000 contacts, 1 kept, 0 trimmed, 499,999 dropped." "1 contact"
