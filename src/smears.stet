@@ -142,3 +142,35 @@ pub proof fn same_counts_have_same_ticks(smear: Smear, a: Count, b: Count, leaps
   timeline.same_fractions_have_same_ticks(a.rest, b.rest, smear.pace(leaps.leap_ending(day)))
   timeline.same_fractions_have_same_ticks(a.rest, b.rest, ticks_per_nano)
 }
+
+// No second of the clock's runs past the end of a smear, or out of its cycle.
+proof fn cycle_is_steady(smear: Smear, a: i128, b: i128, leap: Leap) {
+  require 0 <= a < (86_400 + leap) * ticks_per_second
+
+  spec count = smear.count_into_cycle(a, leap)
+  claim if count.is_in_second_after(b - a) {
+    0 <= b < (86_400 + leap) * ticks_per_second
+      and timeline.is_steady(count, smear.count_into_cycle(b, leap), b - a)
+  }
+
+  if count.is_in_second_after(b - a) and a < (smear.seconds() + leap) * ticks_per_second {
+    timeline.one_pace_is_steady(a, b, smear.pace(leap), smear.seconds())
+    prove smear.seconds() * 1_000_000_000 * smear.pace(leap)
+      == (smear.seconds() + leap) * ticks_per_second
+    prove 0 <= b < (smear.seconds() + leap) * ticks_per_second
+  } else if count.is_in_second_after(b - a) {
+    prove b >= (smear.seconds() + leap) * ticks_per_second
+  }
+}
+
+pub proof fn smear_is_steady(smear: Smear, a: Instant, b: Instant, leaps: LeapTable) {
+  claim timeline.is_steady(smear.count_at(a, leaps), smear.count_at(b, leaps), b - a)
+
+  delay = smear.delay_nanos() * ticks_per_nano
+  day = leaps.day_at((a - delay).floor_div(ticks_per_nano))
+  start = leaps.midnight(day) * ticks_per_nano + delay
+  cycle_is_steady(smear, a - start, b - start, leaps.leap_ending(day))
+  if 0 <= b - start < (86_400 + leaps.leap_ending(day)) * ticks_per_second {
+    prove leaps.day_at((b - delay).floor_div(ticks_per_nano)) == day
+  }
+}

@@ -95,13 +95,33 @@ pub fn Timebase.reading_at(self, instant: Instant, leaps: LeapTable) -> Reading 
   }
 }
 
+// The clock shows no part of a second at this instant.
+pub spec fn Timebase.is_whole_at(self, instant: Instant, leaps: LeapTable) -> Bool {
+  count = @reading_at(instant, leaps).count
+  count.nanos.floor_mod(1_000_000_000) == 0 and count.rest.numerator == 0
+}
+
 // The latest time at or before the instant at which the clock shows a whole second, in ticks.
 pub fn Timebase.round_down(self, instant: Instant, leaps: LeapTable) -> i128 {
+  claim result <= instant
+  claim if Instant.of(result) is some(whole) { @is_whole_at(whole, leaps) }
+  claim every other: Instant {
+    if result < other <= instant { not @is_whole_at(other, leaps) }
+  }
+
+  proof second_is_between_wholes(self, instant, leaps)
   @second_at(instant, leaps).start
 }
 
 // The earliest time at or after the instant at which the clock shows a whole second, in ticks.
 pub fn Timebase.round_up(self, instant: Instant, leaps: LeapTable) -> i128 {
+  claim result >= instant
+  claim if Instant.of(result) is some(whole) { @is_whole_at(whole, leaps) }
+  claim every other: Instant {
+    if instant <= other < result { not @is_whole_at(other, leaps) }
+  }
+
+  proof second_is_between_wholes(self, instant, leaps)
   second = @second_at(instant, leaps)
   if second.start == instant { instant } else { second.end }
 }
@@ -109,6 +129,9 @@ pub fn Timebase.round_up(self, instant: Instant, leaps: LeapTable) -> i128 {
 // The clock's own second that an instant is in. A reading's fraction is out of the clock's pace at
 // the time, which lasts for the whole second, since a smear starts and stops on whole seconds.
 fn Timebase.second_at(self, instant: Instant, leaps: LeapTable) -> Second {
+  claim result.start <= instant < result.end
+  claim (result.start == instant) == @is_whole_at(instant, leaps)
+
   count = @reading_at(instant, leaps).count
   pace = count.rest.denominator
   start = instant - count.nanos.floor_mod(nanos_per_second) * pace - count.rest.numerator
@@ -255,6 +278,43 @@ pub proof fn settled_instant_stays(
     settled_reading_stays(timebase, instant, leaps, later)
     instant_survives_reading(timebase, instant, later)
     same_readings_place_alike(timebase, timebase.reading_at(instant, later), reading, later)
+  }
+}
+
+// A clock shows a whole second at both ends of each of its seconds, and at no time between them.
+proof fn second_is_between_wholes(timebase: Timebase, instant: Instant, leaps: LeapTable) {
+  spec second = timebase.second_at(instant, leaps)
+  claim every other: Instant {
+    if second.start <= other <= second.end {
+      timebase.is_whole_at(other, leaps) == (other == second.start or other == second.end)
+    }
+  }
+
+  prove every other: Instant {
+    if second.start <= other < second.end { timebase.second_at(other, leaps) == second }
+  } by {
+    second_is_shared(timebase, instant, other, leaps)
+  }
+
+  // If the next second began any sooner, it would share this one's last tick.
+  if Instant.of(second.end) is some(next) and timebase.second_at(next, leaps).start < next {
+    second_is_shared(timebase, next, next - 1, leaps)
+  }
+}
+
+// All the instants in a second agree on where it starts and ends.
+proof fn second_is_shared(timebase: Timebase, a: Instant, b: Instant, leaps: LeapTable) {
+  require timebase.second_at(a, leaps).start <= b < timebase.second_at(a, leaps).end
+
+  claim timebase.second_at(b, leaps) == timebase.second_at(a, leaps)
+
+  prove timeline.is_steady(
+    timebase.reading_at(a, leaps).count,
+    timebase.reading_at(b, leaps).count,
+    b - a,
+  ) by {
+    cases timebase
+    if timebase is :smeared(smear) { smears.smear_is_steady(smear, a, b, leaps) }
   }
 }
 

@@ -77,3 +77,36 @@ pub proof fn same_fractions_have_same_ticks(a: Fraction, b: Fraction, pace: Pace
     prove ticks * b.denominator == b.numerator * pace
   }
 }
+
+// For a clock's count, whose fraction is out of the clock's pace.
+pub spec fn Count.ticks_into_second(self) -> Int {
+  @nanos.floor_mod(1_000_000_000) * @rest.denominator + @rest.numerator
+}
+
+// This many ticks later, the clock is still in the same second if it keeps its pace.
+pub spec fn Count.is_in_second_after(self, elapsed: Int) -> Bool {
+  0 <= @ticks_into_second() + elapsed < 1_000_000_000 * @rest.denominator
+}
+
+// A clock that showed `a` shows `b` this many ticks later. Within a second, it has kept its pace.
+pub spec fn is_steady(a: Count, b: Count, elapsed: Int) -> Bool {
+  if a.is_in_second_after(elapsed) {
+    b.rest.denominator == a.rest.denominator
+      and b.ticks_into_second() == a.ticks_into_second() + elapsed
+  }
+}
+
+// Two times in one second are steady, and are both before a clock's first `seconds` end or both
+// not.
+pub proof fn one_pace_is_steady(a: i128, b: i128, pace: Pace, seconds: Int) {
+  require Count.of(a, pace).is_in_second_after(b - a)
+
+  claim is_steady(Count.of(a, pace), Count.of(b, pace), b - a)
+  claim (a < seconds * 1_000_000_000 * pace) == (b < seconds * 1_000_000_000 * pace)
+  claim (a < 0) == (b < 0)
+
+  own = Count.of(a, pace).nanos.floor_div(1_000_000_000)
+  prove b == own * 1_000_000_000 * pace + Count.of(a, pace).ticks_into_second() + b - a
+  prove own * 1_000_000_000 <= Count.of(b, pace).nanos < (own + 1) * 1_000_000_000
+  prove Count.of(b, pace).nanos.floor_div(1_000_000_000) == own
+}
