@@ -192,6 +192,7 @@ fn parse_row(row: [Str], priority_text: Str, definitions: Network, leaps: LeapTa
       and result.satellite == row[2]
       and result.start == definitions.stations.value_at(result.station).read(row[3], leaps)
       and result.end == definitions.stations.value_at(result.station).read(row[4], leaps)
+      and result.priority == parse_priority(priority_text)
   }
 
   [station_name, antenna_name, satellite, start_text, end_text] =
@@ -217,6 +218,10 @@ fn parse_row(row: [Str], priority_text: Str, definitions: Network, leaps: LeapTa
 }
 
 fn parse_priority(text: Str) -> Priority? {
+  claim succeeds == (text.is_empty() or (text.parse_digits(10) is some(n) and 1 <= n <= 99))
+  claim if succeeds { (result is none) == text.is_empty() }
+  claim if succeeds and result is some(priority) { text.parse_digits(10) == priority }
+
   if text.is_empty() { return none }
   if text.parse_digits(10) is some(number) and Priority.of(number) is some(priority) {
     return priority

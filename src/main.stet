@@ -2,6 +2,7 @@
 import cli
 import io
 import system
+import time
 import ./conflicts { Schedule }
 import ./contacts { Contact, Priorities }
 import ./layout { Layout }
@@ -15,8 +16,10 @@ import ./scales { Scale }
 import ./sheets { Report }
 import ./timeline { ticks_per_nano }
 
-// No sheet is written once any input has turned out to be unreadable or wrong.
+// No sheet or plan is written once any input has turned out to be unreadable or wrong.
 claim before Report.write(_, _) { is_all_input_good() }
+claim before PlanReport.write_sheets(_, _) { is_all_input_good() }
+claim before plan_csv.write(_, _, _) { is_all_input_good() }
 
 spec fn is_all_input_good() -> Bool {
   io.read_text never failed
@@ -158,12 +161,30 @@ fn check(files: [cli.File], definitions: Network, leaps: LeapTable) -> Outcome {
   if schedule.conflicts.is_empty() { :clear } else { :conflicts }
 }
 
+spec fn was_made(plan: Plan) -> Bool {
+  any Plan.of(_, _, _, _) returned made { made.placements == plan.placements }
+}
+
 fn make_plan(
   files: [cli.File],
   planning: Planning,
   definitions: Network,
   leaps: LeapTable,
 ) -> Outcome {
+  // What's planned is every file's contacts, in order, and no file stops in the middle of a line.
+  claim before Plan.of(all, ticks, _, _) {
+    were_each_parsed(files)
+      and are_last_lines_whole()
+      and all == parsed_contacts()
+      and (every contact in all { contact.belongs_to(definitions) })
+      and time.parsed_duration(planning.min) is some(length)
+      and ticks == length * ticks_per_nano
+  }
+
+  // That plan is the one that's printed.
+  claim before PlanReport.write_sheets(shown, _) { was_made(shown.plan) }
+  claim before plan_csv.write(shown, _, _) { was_made(shown) }
+
   nanos = scales.parse_length(planning.min) catch invalid {
     fail bad_input("--min: {invalid.message}")
   }
@@ -215,6 +236,12 @@ fn main() -> u8 {
   // The exit code never says that all is clear if there's a conflict, or the other way around.
   claim every Schedule.of(_) returned schedule {
     result == 3 or result == if schedule.conflicts.is_empty() { 0 } else { 1 }
+  }
+
+  // Nor that every contact is kept whole if one isn't, or the other way around.
+  claim every Plan.of(_, _, _, _) returned plan {
+    is_whole = every placement in plan.placements { placement.decision is :kept }
+    result == 3 or result == if is_whole { 0 } else { 1 }
   }
 
   options = cli.read<Options>("passes") catch e { return cli.report(e) }

@@ -1,6 +1,6 @@
 // Writes the sheets that `plan` prints, with what became of each contact and why.
 import ./layout { Layout }
-import ./plans { Decision, Plan }
+import ./plans { Decision, Placement, Plan }
 
 pub data PlanReport { plan: read Plan, layout: Layout }
 
@@ -10,10 +10,54 @@ table status(decision: Decision) -> Str {
   :dropped    => "DROPPED"
 }
 
+spec fn has_row(turn: Int) -> Bool {
+  any PlanReport.row(_, at) returned _ { at == turn }
+}
+
+spec fn was_described(turn: Int, rival: Int) -> Bool {
+  any PlanReport.describe_conflict(_, at, rival_at) returned _ { at == turn and rival_at == rival }
+}
+
+spec fn has_request(turn: Int) -> Bool {
+  any PlanReport.describe_request(_, at) returned _ { at == turn }
+}
+
+// The contact has had its request described if it's trimmed, and a line for each of its rivals.
+spec fn was_explained(plan: Plan, turn: Int, rivals: [List<Int>]) -> Bool {
+  0 <= turn < min(plan.placements.size, rivals.size)
+    and (plan.placements[turn].decision is not :trimmed(_) or has_request(turn))
+    and every rival in rivals[turn] { was_described(turn, rival) }
+}
+
 // Passes `add` the sheets, in the order of the network's stations, and then a summary.
 pub fn PlanReport.write_sheets<E>(self, add: fn([u8]) fails E) {
+  // Every contact gets a row, and the lines that say what it asked for and what was in its way.
+  claim if succeeds {
+    any Plan.rivals(_) returned listed {
+      every turn in 0..@plan.placements.size {
+        plans.are_rivals(listed[turn], turn, @plan.placements)
+          and has_row(turn)
+          and was_explained(@plan, turn, listed)
+      }
+    }
+  }
+
+  // No conflict is described but with the planned time of a contact that was placed earlier.
+  claim before PlanReport.describe_conflict(_, turn, rival) {
+    0 <= rival < turn < @plan.placements.size
+      and @plan.placements[rival].blocks(@plan.placements[turn].asked)
+  }
+
   rivals = @plan.rivals()
   for station, turns in @turns_by_station() {
+    invariant every turn, placement in @plan.placements {
+      if placement.asked.station < station { has_row(turn) and was_explained(@plan, turn, rivals) }
+    }
+
+    prove every turn, placement in @plan.placements {
+      if placement.asked.station == station { turns.has(turn) }
+    }
+
     add("{@layout.title(station)}\n")
     @write_table(turns, rivals, add)
     add("\n")
@@ -24,22 +68,58 @@ pub fn PlanReport.write_sheets<E>(self, add: fn([u8]) fails E) {
 
 // Writes a row for the contact that was placed at each turn, with the reasons for it underneath.
 fn PlanReport.write_table<E>(self, turns: [Int], rivals: [List<Int>], add: fn([u8]) fails E) {
+  claim if succeeds {
+    every turn in turns { has_row(turn) }
+  }
+
+  claim if succeeds {
+    every turn in turns { was_explained(@plan, turn, rivals) }
+  }
+
   aligned = layout.align(turns.map(turn => @row(turn)))
   lines = aligned.lines()
   add("  {lines[0]}\n")
   for index, turn in turns {
+    invariant every done in turns[..index] { was_explained(@plan, done, rivals) }
+
     add("  {lines[index + 1]}\n")
-    if @plan.placements[turn].decision is :trimmed(_) { add("      {@describe_request(turn)}\n") }
-    for rival in rivals[turn] { add("      {@describe_conflict(turn, rival)}\n") }
+    @explain(turn, rivals, add)
+  }
+}
+
+fn PlanReport.explain<E>(self, turn: Int, rivals: [List<Int>], add: fn([u8]) fails E) {
+  claim if succeeds { was_explained(@plan, turn, rivals) }
+
+  if @plan.placements[turn].decision is :trimmed(_) { add("      {@describe_request(turn)}\n") }
+  for rival in rivals[turn] { add("      {@describe_conflict(turn, rival)}\n") }
+}
+
+// Each of the first `count` turns is in its own station's group once, and nothing else is in any.
+spec fn are_grouped(groups: [List<Int>], placements: [Placement], count: Int) -> Bool {
+  every station, group in groups {
+    every turn: Int {
+      is_own = 0 <= turn < min(count, placements.size) and placements[turn].asked.station == station
+      group.count_of(turn) == if is_own { 1 } else { 0 }
+    }
   }
 }
 
 // For each station, the turns of its contacts, by the start shown, the antenna and the input's
 // order.
 fn PlanReport.turns_by_station(self) -> List<List<Int>> {
+  claim every placement in @plan.placements { placement.asked.station < result.size }
+  claim are_grouped(result, @plan.placements, @plan.placements.size)
+
   var groups = List.filled(@layout.definitions.stations.size, List<Int>())
-  for turn, placement in @plan.placements { groups[placement.asked.station].push(turn) }
+  for turn, placement in @plan.placements {
+    invariant are_grouped(groups, @plan.placements, turn)
+
+    groups[placement.asked.station].push(turn)
+  }
+
   for edit group in groups {
+    invariant are_grouped(groups, @plan.placements, @plan.placements.size)
+
     group.sort_by(turn => {
       placement = @plan.placements[turn]
       start = placement.time()?.start else placement.asked.start
@@ -51,6 +131,19 @@ fn PlanReport.turns_by_station(self) -> List<List<Int>> {
 }
 
 fn PlanReport.row(self, turn: Int) -> List<Text> {
+  // The times are the new ones if it's trimmed, and otherwise those that it asked for.
+  claim @plan.placements.get(turn) is some(shown) and {
+    own = @layout.definitions.stations.value_at(shown.asked.station)
+    (start, end) = match shown.decision {
+      :trimmed(time) => (time.start, time.end)
+      :kept | :dropped => (shown.asked.start, shown.asked.end)
+    }
+
+    result[0] == own.show(start, own, @layout.leaps)
+      and result[1] == own.show(end, own, @layout.leaps)
+      and (result[5] == "ok") == (shown.decision is :kept)
+  }
+
   placement = @plan.placements[turn]
   @layout.row(placement.planned() else placement.asked, status(placement.decision))
 }
