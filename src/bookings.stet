@@ -3,7 +3,6 @@
 import sorted { SortedMap }
 import ./contacts { Contact }
 import ./stretches { Stretch }
-import ./timeline { Instant }
 
 // `turn` is its contact's place in the order of placing.
 pub data Booking { antenna: Size, time: Stretch, turn: Int }

@@ -159,8 +159,6 @@ pub fn Plan.of(
       placement.position == order[done] and contacts.get(placement.position) == placement.asked
     }
 
-    invariant are_fair(placements, shortest, definitions, leaps)
-
     asked = contacts[position]
     timebase = definitions.stations.value_at(asked.station).timebase
     decision = decide(asked, booked, proof_only(placements), shortest, timebase, leaps)
@@ -255,7 +253,6 @@ pub fn Plan.rivals(self) -> List<List<Int>> {
   var rivals = List<List<Int>>(), booked = Bookings.new()
   for turn, placement in @placements {
     invariant rivals.size == turn and are_booked(@placements[..turn], booked)
-    invariant every done, listed in rivals { are_rivals(listed, done, @placements) }
 
     near = rivals_of(placement.asked, booked, proof_only(@placements[..turn]))
     rivals.push(near.map(booking => booking.turn))

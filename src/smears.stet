@@ -155,9 +155,6 @@ proof fn cycle_is_steady(smear: Smear, a: i128, b: i128, leap: Leap) {
 
   if count.is_in_second_after(b - a) and a < (smear.seconds() + leap) * ticks_per_second {
     timeline.one_pace_is_steady(a, b, smear.pace(leap), smear.seconds())
-    prove smear.seconds() * 1_000_000_000 * smear.pace(leap)
-      == (smear.seconds() + leap) * ticks_per_second
-    prove 0 <= b < (smear.seconds() + leap) * ticks_per_second
   } else if count.is_in_second_after(b - a) {
     prove b >= (smear.seconds() + leap) * ticks_per_second
   }

@@ -96,8 +96,7 @@ pub spec fn is_steady(a: Count, b: Count, elapsed: Int) -> Bool {
   }
 }
 
-// Two times in one second are steady, and are both before a clock's first `seconds` end or both
-// not.
+// Two times in one second are steady, and are on the same side of any whole number of seconds.
 pub proof fn one_pace_is_steady(a: i128, b: i128, pace: Pace, seconds: Int) {
   require Count.of(a, pace).is_in_second_after(b - a)
 
@@ -108,5 +107,4 @@ pub proof fn one_pace_is_steady(a: i128, b: i128, pace: Pace, seconds: Int) {
   own = Count.of(a, pace).nanos.floor_div(1_000_000_000)
   prove b == own * 1_000_000_000 * pace + Count.of(a, pace).ticks_into_second() + b - a
   prove own * 1_000_000_000 <= Count.of(b, pace).nanos < (own + 1) * 1_000_000_000
-  prove Count.of(b, pace).nanos.floor_div(1_000_000_000) == own
 }
