@@ -1,7 +1,9 @@
 # Notes
 
 ## Open questions
-None.
+- What should `plan` do when two locked contacts conflict? The ticket doesn't say. Keeping both would
+  break rule 9, and changing either would break rule 11. So for now it's bad input: there's no plan,
+  even for other antennas, the exit code is 2, and a person has to settle it.
 
 ## Rules that must always hold
 1. A sixty-first second is accepted where the leap table inserts one, and nowhere else.
@@ -20,6 +22,8 @@ None.
 9. A plan has no overlap and no short turnaround: `check` accepts its CSV and finds it clear.
 10. A contact never gets time that it didn't ask for, and never loses any to one that comes later in
     the order of placing.
+11. No plan ever trims or drops a locked contact.
+12. A schedule with no locked contact gets the same plan as it did before contacts could be locked.
 
 ## Other rules
 - Antennas are shared. They're declared once for the whole network, and any station may book any.
@@ -69,6 +73,11 @@ None.
   mistakes in its whole lines. Its unfinished line isn't checked.
 - A priority may have leading zeros, but no sign. A row with a bad priority and another mistake is
   reported for the other.
+- Locked contacts conflict by `check`'s rule, so a short turnaround counts, and so does a repeated row.
+  That's looked for only once the rest of the input is good.
+- A locked contact gets one message if it conflicts with any that's before it, by true start and then
+  input order. The message names the one of those that ends last, or the first if they tie. Messages
+  are in that order too. So every locked contact that has such a conflict is named, but not every pair.
 - Input order is that of the files on the command line, and then of their lines.
 - A neighbor whose turnaround ends exactly at a requested edge hasn't set that edge, so it keeps its
   decimals.
