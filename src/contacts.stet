@@ -9,7 +9,10 @@ import ./timeline { Instant }
 const columns: [Str; 5] = ["station", "antenna", "satellite", "start", "end"]
 
 // 1 is first.
-pub type Priority = u8 where 1 <= it <= 99
+pub type Rank = u8 where 1 <= it <= 99
+
+// A locked contact is already in its satellite's command queue, so its times can't change.
+pub type Priority = locked | ranked(Rank)
 
 // What to do with a file's `priority` column, if it has one.
 pub type Priorities = ignored | used
@@ -218,14 +221,19 @@ fn parse_row(row: [Str], priority_text: Str, definitions: Network, leaps: LeapTa
 }
 
 fn parse_priority(text: Str) -> Priority? {
-  claim succeeds == (text.is_empty() or (text.parse_digits(10) is some(n) and 1 <= n <= 99))
+  spec says_locked = text.equals_no_case_ascii("locked")
+  claim succeeds
+    == (text.is_empty() or says_locked or (text.parse_digits(10) is some(n) and 1 <= n <= 99))
+
   claim if succeeds { (result is none) == text.is_empty() }
-  claim if succeeds and result is some(priority) { text.parse_digits(10) == priority }
+  claim if succeeds { (result is some(:locked)) == says_locked }
+  claim if succeeds and result is some(:ranked(rank)) { text.parse_digits(10) == rank }
 
   if text.is_empty() { return none }
-  if text.parse_digits(10) is some(number) and Priority.of(number) is some(priority) {
-    return priority
+  if text.equals_no_case_ascii("locked") { return :locked }
+  if text.parse_digits(10) is some(number) and Rank.of(number) is some(rank) {
+    return :ranked(rank)
   }
 
-  fail Invalid { message: "the priority '{text}' isn't a number from 1 to 99" }
+  fail Invalid { message: "the priority '{text}' isn't a number from 1 to 99 or 'locked'" }
 }

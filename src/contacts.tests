@@ -176,8 +176,15 @@ fn priorities_in(text: Str, priorities: Priorities) -> List<Priority?> {
 
 test "a priority is a number from 1 to 99, or is left out" {
   text = with_priorities(["1", "99", "", " ", " 07 ", `"10"`, "{"0".repeat(30)}5"])
-  expect priorities_in(text, :used) == [1, 99, none, none, 7, 10, 5]
+  expect priorities_in(text, :used)
+    == [:ranked(1), :ranked(99), none, none, :ranked(7), :ranked(10), :ranked(5)]
   expect priorities_in("{header}Canberra,North,AQUA,1:0,1:9\n", :used) == [none]
+}
+
+test "a priority may be locked, in any case" {
+  text = with_priorities([each("locked", "LOCKED", " lOcKeD ", `" Locked"`)])
+  expect priorities_in(text, :used) == [:locked]
+  expect priorities_in(text, :ignored) == [none]
 }
 
 test "any other priority is refused at its line, unless priorities are ignored" {
@@ -194,8 +201,14 @@ test "any other priority is refused at its line, unless priorities are ignored" 
     "high",
     "٣",
     "18446744073709551617",
+    "unlocked",
+    "lock",
+    "locked 1",
+    "loc ked",
+    "loc\u{212a}ed",
   )
   text = with_priorities(["1", bad])
-  expect complaints(text, :used) == ["in:3: the priority '{bad}' isn't a number from 1 to 99"]
+  expect complaints(text, :used)
+    == ["in:3: the priority '{bad}' isn't a number from 1 to 99 or 'locked'"]
   expect priorities_in(text, :ignored) == [none, none]
 }

@@ -568,8 +568,8 @@ test "plan refuses a bad priority, which check ignores" with scenarios {
   with_stations(["Kiruna"], () => {
     write_file("a", input)
     expect passes("plan a") == refusal([
-      "a:3: the priority '0' isn't a number from 1 to 99",
-      "a:4: the priority 'high' isn't a number from 1 to 99",
+      "a:3: the priority '0' isn't a number from 1 to 99 or 'locked'",
+      "a:4: the priority 'high' isn't a number from 1 to 99 or 'locked'",
     ])
     expect passes("check a") == CommandResult { stdout }
   })
@@ -686,6 +686,142 @@ test "--csv quotes a name only for a comma or a quote, and reads back the same" 
     expect passes("plan a --csv")
       == CommandResult { stdout: planned, stderr: "1 contact, 1 kept, 0 trimmed, 0 dropped.\n" }
     expect passes("check a").exit_code == 0
+  })
+}
+
+test "plan trims priority 1 around a locked contact, and check ignores the lock" with scenarios {
+  input = """
+    station,antenna,satellite,start,end,priority
+    Kiruna,North,AQUA,2016-12-31T23:50:00,2017-01-01T00:05:00,1
+    Canberra,North,TERRA,1930:137,1930:737,locked
+
+    """
+  planned = """
+    Kiruna, in scale utc (civil)
+      Start                End                  Elapsed  Antenna  Satellite  Status
+      2016-12-31T23:50:00  2016-12-31T23:59:60  600 s    North    AQUA       TRIMMED
+          asked for 2016-12-31T23:50:00 to 2017-01-01T00:05:00
+          overlap of 181 s with TERRA of Canberra, 2017-01-01T00:01:59 to 2017-01-01T00:11:59
+
+    Canberra, in scale gps (weeks epoch 1980-01-06T00:00:19 TAI)
+      Start     End       Elapsed  Antenna  Satellite  Status
+      1930:137  1930:737  600 s    North    TERRA      ok
+
+    2 contacts, 1 kept, 1 trimmed, 0 dropped.
+
+    """
+  checked = """
+    Kiruna, in scale utc (civil)
+      Start                End                  Elapsed  Antenna  Satellite  Status
+      2016-12-31T23:50:00  2017-01-01T00:05:00  901 s    North    AQUA       CONFLICT
+          overlap of 181 s with TERRA of Canberra, 2017-01-01T00:01:59 to 2017-01-01T00:11:59
+
+    Canberra, in scale gps (weeks epoch 1980-01-06T00:00:19 TAI)
+      Start     End       Elapsed  Antenna  Satellite  Status
+      1930:137  1930:737  600 s    North    TERRA      CONFLICT
+          overlap of 181 s with AQUA of Kiruna, 1929:604217 to 1930:318
+
+    2 contacts, 1 overlap, 0 short turnarounds.
+
+    """
+  with_stations(["Kiruna", "Canberra"], () => {
+    write_file("a", input)
+    expect passes("plan a") == CommandResult { exit_code: 1, stdout: planned }
+    expect passes("check a") == CommandResult { exit_code: 1, stdout: checked }
+  })
+}
+
+test "a locked contact is kept whatever the shortest length is" with scenarios {
+  input = """
+    station,antenna,satellite,start,end,priority
+    Canberra,North,URGENT,1930:900,1930:2000,1
+    Canberra,North,TERRA,1930:1000,1930:1400,locked
+    Canberra,North,CUBE,1930:1900,1930:1920.5,locked
+
+    """
+  stdout = """
+    Canberra, in scale gps (weeks epoch 1980-01-06T00:00:19 TAI)
+      Start      End          Elapsed  Antenna  Satellite  Status
+      1930:900   1930:2000    1100 s   North    URGENT     DROPPED
+          overlap of 400 s with TERRA of Canberra, 1930:1000 to 1930:1400
+          overlap of 20.5 s with CUBE of Canberra, 1930:1900 to 1930:1920.5
+      1930:1000  1930:1400    400 s    North    TERRA      ok
+      1930:1900  1930:1920.5  20.5 s   North    CUBE       ok
+
+    3 contacts, 2 kept, 0 trimmed, 1 dropped.
+
+    """
+  with_stations(["Canberra"], () => {
+    write_file("a", input)
+    expect passes("plan a --min 5m") == CommandResult { exit_code: 1, stdout }
+  })
+}
+
+test "--csv leaves a contact locked for the next plan" with scenarios {
+  late = """
+    station,antenna,satellite,start,end,priority
+    Dublin,South,NOAA-19,2017-01-01T00:00:00,2017-01-01T00:10:00,01
+    Kiruna,North,AQUA,2016-12-31T23:50:00,2017-01-01T00:05:00,
+
+    """
+  sent = """
+    station,antenna,satellite,start,end,priority
+    Goldstone,South,AURA,1861919400.25,1861919947.75, LOCKED\u{20}
+    Canberra,North,TERRA,1930:137.5,1930:737,Locked
+
+    """
+  stdout = """
+    station,antenna,satellite,start,end,priority
+    Dublin,South,NOAA-19,2017-01-01T00:00:02,2017-01-01T00:10:00,1
+    Kiruna,North,AQUA,2016-12-31T23:50:00,2016-12-31T23:59:60,
+    Goldstone,South,AURA,1861919400.25,1861919947.75,locked
+    Canberra,North,TERRA,1930:137.5,1930:737,locked
+
+    """
+  stderr = "4 contacts, 2 kept, 2 trimmed, 0 dropped.\n"
+  with_tool(() => {
+    write_file("late", late)
+    write_file("sent", sent)
+    expect passes("plan late sent --csv") == CommandResult { exit_code: 1, stdout, stderr }
+
+    write_file("planned", stdout)
+    expect passes("plan planned --csv")
+      == CommandResult { stdout, stderr: "4 contacts, 4 kept, 0 trimmed, 0 dropped.\n" }
+  })
+}
+
+test "a locked contact's times are marked provisional like any others" with scenarios {
+  input = """
+    station,antenna,satellite,start,end,priority
+    Kiruna,South,METOP-B,2026-06-27T23:55:00,2026-06-28T00:05:00,locked
+    Kiruna,North,AQUA,2026-06-27T23:50:00,2026-06-27T23:59:00,1
+    Kiruna,South,AURA,2026-06-27T23:45:00,2026-06-27T23:53:30,
+
+    """
+  stdout = """
+    station,antenna,satellite,start,end,priority
+    Kiruna,South,METOP-B,2026-06-27T23:55:00,2026-06-28T00:05:00 (provisional),locked
+    Kiruna,North,AQUA,2026-06-27T23:50:00,2026-06-27T23:59:00,1
+    Kiruna,South,AURA,2026-06-27T23:45:00,2026-06-27T23:53:30,
+
+    """
+  stderr = "3 contacts, 3 kept, 0 trimmed, 0 dropped.\n"
+    + "Some contacts are provisional, since the leap table's expiry is 2026-06-28. "
+    + "A new leap second could change what they conflict with.\n"
+  with_tool(() => {
+    write_file("a", input)
+    expect passes("plan a --csv") == CommandResult { stdout, stderr }
+  })
+}
+
+test "neither another word nor 0 locks a contact" with scenarios {
+  (cell, option) = each(("unlocked", ""), ("0", "--csv"))
+  rows = "Canberra,North,TERRA,1930:137,1930:737,locked\n"
+    + "Canberra,South,AURA,1930:1000,1930:1600,{cell}\n"
+  with_tool(() => {
+    write_file("a", ranked_header + rows)
+    expect passes("plan a {option}")
+      == refusal(["a:3: the priority '{cell}' isn't a number from 1 to 99 or 'locked'"])
   })
 }
 

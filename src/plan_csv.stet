@@ -20,7 +20,11 @@ fn line(contact: Contact, layout: Layout) -> Text {
     quoted(contact.satellite),
     layout.show(contact.start, contact),
     layout.show(contact.end, contact),
-    if contact.priority is some(priority) { "{priority}" } else { "" },
+    match contact.priority {
+      some(:locked) => "locked"
+      some(:ranked(rank)) => "{rank}"
+      none => ""
+    },
   ]
 
   "{cells.join(",")}\n"

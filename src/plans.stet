@@ -1,14 +1,11 @@
 // Settles the conflicts between contacts, by placing them one at a time.
 import ./bookings { Booking, Bookings }
 import ./conflicts { are_too_close }
-import ./contacts { Contact }
+import ./contacts { Contact, Priority }
 import ./leaps { LeapTable }
 import ./network { Network }
 import ./stretches { Stretch }
 import ./timebases { Timebase }
-
-// A contact with no priority comes after all those that have one.
-const unranked = 100
 
 pub type Decision = kept | trimmed(Stretch) | dropped
 
@@ -104,11 +101,18 @@ spec fn are_clear(placements: [Placement]) -> Bool {
   }
 }
 
+spec fn outranks(priority: Priority?, other: Priority?) -> Bool {
+  match priority {
+    some(:locked) => other is not some(:locked)
+    some(:ranked(first)) => other is none or (other is some(:ranked(second)) and first < second)
+    none => false
+  }
+}
+
 spec fn comes_before(contacts: [Contact], a: Int, b: Int) -> Bool {
   0 <= a < contacts.size and 0 <= b < contacts.size and {
     if contacts[a].priority != contacts[b].priority {
-      contacts[a].priority is some(first)
-        and if contacts[b].priority is some(second) { first < second }
+      outranks(contacts[a].priority, contacts[b].priority)
     } else {
       contacts[a].start < contacts[b].start or (contacts[a].start == contacts[b].start and a < b)
     }
@@ -170,6 +174,15 @@ pub fn Plan.of(
   Plan { placements }
 }
 
+// The lowest is placed first.
+fn tier(priority: Priority?) -> u8 {
+  match priority {
+    some(:locked) => 0
+    some(:ranked(rank)) => rank
+    none => 100
+  }
+}
+
 // The contacts' positions, by priority, then by true start, then in input order.
 fn placing_order(contacts: [Contact]) -> List<Int> {
   claim result.size == contacts.size
@@ -179,7 +192,7 @@ fn placing_order(contacts: [Contact]) -> List<Int> {
   }
 
   var positions = List.filled_by(contacts.size, position => position)
-  positions.sort_by(at => (contacts[at].priority else unranked, contacts[at].start, at))
+  positions.sort_by(at => (tier(contacts[at].priority), contacts[at].start, at))
   positions
 }
 

@@ -94,3 +94,8 @@ test "rivals are in order of their planned times, whenever they were placed" {
 
   expect plan.outcomes() == ["A kept", "B 3220-4000 A", "C kept", "D kept", "E 1220-2880 C A B"]
 }
+
+test "locked contacts are placed ahead of priority 1, and kept however short" {
+  plan = plan_of(["A,North,1000,2000,1", "B,North,3000,3100,locked", "C,North,1500.5,1501,locked"])
+  expect plan.outcomes() == ["C kept", "B kept", "A 1000-1380 C"]
+}
