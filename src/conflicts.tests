@@ -2,7 +2,8 @@
 const turnaround = 3
 
 fn contact(start: Instant, end: Instant, antenna: Size = 0) -> Contact {
-  Contact { station: 0, antenna, turnaround, satellite: "AQUA", start, end }
+  origin = contacts.Origin { file: 0, line: 2 }
+  Contact { station: 0, antenna, turnaround, satellite: "AQUA", start, end, origin }
 }
 
 fn troubles(take contacts: List<Contact>) -> List<Trouble> {

@@ -17,6 +17,9 @@ pub type Priority = locked | ranked(Rank)
 // What to do with a file's `priority` column, if it has one.
 pub type Priorities = ignored | used
 
+// Where a contact was read. `file` is a position in the command's files, and the first line is 1.
+pub data Origin { file: Int, line: Int }
+
 // It takes up its antenna from `start` until just before `end`.
 pub data Contact {
   station: Size,           // a position in the network's stations
@@ -26,6 +29,7 @@ pub data Contact {
   start: Instant,
   end: Instant,
   priority: Priority? = none,
+  origin: Origin,
 } where start < end
 
 // The contact is at one of the network's stations and antennas, and has that antenna's turnaround.
@@ -51,6 +55,7 @@ pub fn parse(
   definitions: Network,
   leaps: LeapTable,
   priorities: Priorities = :ignored,
+  file_position: Int = 0,
 ) -> List<Contact> {
   claim if succeeds {
     every contact in result { contact.belongs_to(definitions) }
@@ -79,6 +84,7 @@ pub fn parse(
     definitions,
     leaps,
     priorities,
+    file_position,
     edit mistakes,
   ) catch mistake {
     mistakes.push(mistake)
@@ -101,6 +107,7 @@ fn parse_rows(
   definitions: Network,
   leaps: LeapTable,
   priorities: Priorities,
+  file_position: Int,
   edit mistakes: List<Mistake>,
 ) -> List<Contact> {
   claim if succeeds {
@@ -129,7 +136,8 @@ fn parse_rows(
     if reader.row.size != header.size { fail broken_csv(at, :wrong_cell_count) }
     row = positions.map(position => reader.row[position].trim())
     priority = if priority_at is some(position) { reader.row[position].trim() } else { "" }
-    contacts.push(parse_row(row, priority, definitions, leaps)) catch invalid {
+    origin = Origin { file: file_position, line: at + 1 }
+    contacts.push(parse_row(row, priority, origin, definitions, leaps)) catch invalid {
       mistakes.push(Mistake { line: at + 1, message: invalid.message })
     }
   }
@@ -186,7 +194,13 @@ fn find_columns(header: [Text]) -> List<Int> {
   columns.map(column => header.find(column) else fail missing_column(column))
 }
 
-fn parse_row(row: [Str], priority_text: Str, definitions: Network, leaps: LeapTable) -> Contact {
+fn parse_row(
+  row: [Str],
+  priority_text: Str,
+  origin: Origin,
+  definitions: Network,
+  leaps: LeapTable,
+) -> Contact {
   claim if succeeds {
     row.size == 5
       and result.belongs_to(definitions)
@@ -217,7 +231,7 @@ fn parse_row(row: [Str], priority_text: Str, definitions: Network, leaps: LeapTa
 
   turnaround = definitions.antennas.value_at(antenna)
   priority = parse_priority(priority_text)
-  Contact { station, antenna, turnaround, satellite, start, end, priority }
+  Contact { station, antenna, turnaround, satellite, start, end, priority, origin }
 }
 
 fn parse_priority(text: Str) -> Priority? {

@@ -19,14 +19,21 @@ test "each row is read in its station's scale" {
     + "Goldstone,South,AQUA,1861920036,1861920038\n"
   start = 1_483_228_836 * ticks_per_second
   expect parse(header + rows, sample_network(), published_leaps())
-    == [0, 2, 1].map(station => Contact {
+    == [(0, 2), (2, 3), (1, 4)].map(((station, line)) => Contact {
       station,
       antenna: 1,
       turnaround: 90 * ticks_per_second,
       satellite: "AQUA",
       start,
       end: start + 2 * ticks_per_second,
+      origin: Origin { file: 0, line },
     })
+}
+
+test "a contact knows its file and line, and blank lines count" {
+  row = "Canberra,North,AQUA,1:0,1:9\r\n"
+  all = parse("\n{header}{row}\r\n{row}", sample_network(), published_leaps(), file_position: 7)
+  expect all.map(contact => contact.origin) == [3, 5].map(line => Origin { file: 7, line })
 }
 
 test "columns are found by name, and others are ignored" {

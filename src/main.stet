@@ -102,7 +102,7 @@ spec fn parsed_contacts() -> [Contact] {
 
 spec fn was_parsed(file: cli.File) -> Bool {
   any io.read(path, _) returned whole {
-    path == file.path() and any contacts.parse(parsed, _, _, _) returned _ { parsed == whole }
+    path == file.path() and any contacts.parse(parsed, _, _, _, _) returned _ { parsed == whole }
   }
 }
 
@@ -131,8 +131,8 @@ fn read_contacts(
   claim if succeeds { are_last_lines_whole() }
 
   var all = List<Contact>(), messages = List<Text>()
-  for file in files {
-    all.append(contacts.parse(read_bytes(file), definitions, leaps, priorities)) catch failure {
+  for at, file in files {
+    all.append(contacts.parse(read_bytes(file), definitions, leaps, priorities, at)) catch failure {
       match failure {
         BadInput(bad) => messages.extend(bad.messages)
         contacts.Rejected(rejected) =>

@@ -15,6 +15,7 @@ fn longest_of(request: Stretch, rivals: [Stretch]) -> Stretch? {
     satellite: "A",
     start: request.start,
     end: request.end,
+    origin: contacts.Origin { file: 0, line: 2 },
   }
 
   longest(asked, rivals, :atomic_since(0), published_leaps())
