@@ -2,7 +2,7 @@
 import ./contacts { Contact }
 import ./timeline { Instant }
 
-// Two positions in a schedule's contacts.
+// Two positions in a list of contacts.
 pub data Conflict { earlier: Int, later: Int }
 
 // Each holds a length in ticks: how long both contacts last together, or the gap between them.

@@ -32,6 +32,8 @@ pub data Contact {
   origin: Origin,
 } where start < end
 
+pub fn Contact.is_locked(self) -> Bool { @priority is some(:locked) }
+
 // The contact is at one of the network's stations and antennas, and has that antenna's turnaround.
 pub spec fn Contact.belongs_to(self, definitions: Network) -> Bool {
   @station < definitions.stations.size

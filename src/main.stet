@@ -3,7 +3,7 @@ import cli
 import io
 import system
 import time
-import ./conflicts { Schedule }
+import ./conflicts { Conflict, Schedule }
 import ./contacts { Contact, Priorities }
 import ./layout { Layout }
 import ./leap_file
@@ -190,16 +190,33 @@ fn make_plan(
   }
 
   shortest = i128(nanos) * ticks_per_nano
-  plan = Plan.of(read_contacts(files, definitions, leaps, :used), shortest, definitions, leaps)
-  report = PlanReport { plan, layout: Layout { definitions, leaps } }
+  requests = read_contacts(files, definitions, leaps, :used)
+  layout = Layout { definitions, leaps }
+  plan = Plan.of(requests, shortest, definitions, leaps) catch locked {
+    messages = locked.conflicts.map(conflict => describe_locked(conflict, requests, files, layout))
+    fail BadInput { messages }
+  }
+
+  report = PlanReport { plan, layout }
   if planning.csv {
-    io.with_stdout(add => plan_csv.write(plan, report.layout, add))
+    io.with_stdout(add => plan_csv.write(plan, layout, add))
     io.print_error(report.summary())
   } else {
     io.with_stdout(add => report.write_sheets(add))
   }
 
   if plan.keeps_all() { :clear } else { :conflicts }
+}
+
+fn describe_locked(conflict: Conflict, all: [Contact], files: [cli.File], layout: Layout) -> Text {
+  contact = all[conflict.later]
+  rival = all[conflict.earlier]
+  "{file_and_line(contact, files)}: {contact.satellite} is locked, but conflicts with the locked "
+    + "contact at {file_and_line(rival, files)}: {layout.describe_conflict(contact, rival)}"
+}
+
+fn file_and_line(contact: Contact, files: [cli.File]) -> Text {
+  "{files[contact.origin.file].text()}:{contact.origin.line}"
 }
 
 fn find_scale(definitions: Network, name: Str) -> Scale {

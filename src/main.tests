@@ -825,6 +825,41 @@ test "neither another word nor 0 locks a contact" with scenarios {
   })
 }
 
+test "there's no plan if locked contacts conflict, and both lines are named" with scenarios {
+  first = "Canberra,North,TERRA,1930:137,1930:737,locked\n"
+    + "Canberra,South,AURA,1930:1000,1930:1600,locked\n"
+  second = "Canberra,South,SMOS,1930:1689.5,1930:2000,locked\n\n"
+    + "Kiruna,North,AQUA,2016-12-31T23:50:00,2017-01-01T00:05:00,locked\n"
+  option = each("", "--csv")
+  with_tool(() => {
+    write_file("a", ranked_header + first)
+    write_file("b", ranked_header + second)
+    expect passes("plan a b {option}") == refusal([
+      "a:2: TERRA is locked, but conflicts with the locked contact at b:4: "
+        + "overlap of 181 s with AQUA of Kiruna, 1929:604217 to 1930:318",
+      "b:2: SMOS is locked, but conflicts with the locked contact at a:3: "
+        + "short turnaround of 89.5 s (needs 90 s) after AURA of Canberra, 1930:1000 to 1930:1600",
+    ])
+    expect passes("check a b").exit_code == 1
+  })
+}
+
+test "a new leap second can bring locked contacts into conflict" with scenarios {
+  rows = "Kiruna,North,AQUA,2017-01-01T00:00:00,2017-01-01T00:05:00,locked\n"
+    + "Goldstone,North,AURA,1861920456,1861921000,locked\n"
+  with_stations(["Kiruna", "Goldstone"], () => {
+    write_file("a", ranked_header + rows)
+    write_file("leaps", "#@ 3691872000\n3644697600 36\n")
+    expect passes("plan a").exit_code == 0
+
+    write_file("leaps", samples.published_file)
+    expect passes("plan a") == refusal([
+      "a:3: AURA is locked, but conflicts with the locked contact at a:2: "
+        + "short turnaround of 119 s (needs 120 s) after AQUA of Kiruna, 1861920037 to 1861920337",
+    ])
+  })
+}
+
 // A plain model of `plan`, on the times and sheets of the model of `check`. A request's edges are a
 // few half seconds past its slots', so that stretches often tie or nearly do.
 type Nudge = Int where 0 <= it <= 3

@@ -1,6 +1,6 @@
 // Settles the conflicts between contacts, by placing them one at a time.
 import ./bookings { Booking, Bookings }
-import ./conflicts { are_too_close }
+import ./conflicts { Conflict, are_too_close }
 import ./contacts { Contact, Priority }
 import ./leaps { LeapTable }
 import ./network { Network }
@@ -119,6 +119,14 @@ spec fn comes_before(contacts: [Contact], a: Int, b: Int) -> Bool {
   }
 }
 
+// Both contacts are locked, and they have what `check` would call a conflict.
+spec fn locks_conflict(contacts: [Contact], earlier: Int, later: Int) -> Bool {
+  comes_before(contacts, earlier, later)
+    and contacts[earlier].priority is some(:locked)
+    and contacts[later].priority is some(:locked)
+    and are_too_close(contacts[later], contacts[earlier])
+}
+
 // What's booked is just the time that these placements give out.
 spec fn are_booked(placed: [Placement], booked: Bookings) -> Bool {
   placed.size <= Size.largest() and every booking: Booking {
@@ -133,6 +141,10 @@ spec fn are_booked(placed: [Placement], booked: Bookings) -> Bool {
 pub type Plan { pub readonly placements: List<Placement> }
   claim are_clear(@placements)
 
+// Some locked contacts conflict, so no plan could both keep them and be clear. Each conflict has
+// two positions in the input.
+pub data LocksConflict { conflicts: List<Conflict> }
+
 // No contact is trimmed to less than `shortest` ticks.
 pub fn Plan.of(
   contacts: [Contact],
@@ -140,23 +152,37 @@ pub fn Plan.of(
   definitions: Network,
   leaps: LeapTable,
 ) -> Plan {
-  // Each contact is placed once, in order, with the times that it asked for.
-  claim result.placements.size == contacts.size
-  claim every placement in result.placements { contacts.get(placement.position) == placement.asked }
-  claim every position in 0..contacts.size {
-    any placement in result.placements { placement.position == position }
+  claim fails == any later in 0..contacts.size {
+    any earlier in 0..contacts.size { locks_conflict(contacts, earlier, later) }
   }
 
-  claim every j in 0..result.placements.size {
-    every i in 0..j {
-      comes_before(contacts, result.placements[i].position, result.placements[j].position)
+  // Each contact is placed once, in order, with the times that it asked for.
+  claim if succeeds { result.placements.size == contacts.size }
+  claim if succeeds {
+    every placement in result.placements { contacts.get(placement.position) == placement.asked }
+  }
+
+  claim if succeeds {
+    every position in 0..contacts.size {
+      any placement in result.placements { placement.position == position }
     }
   }
 
-  claim are_fair(result.placements, shortest, definitions, leaps)
+  claim if succeeds {
+    every j in 0..result.placements.size {
+      every i in 0..j {
+        comes_before(contacts, result.placements[i].position, result.placements[j].position)
+      }
+    }
+  }
+
+  claim if succeeds { are_fair(result.placements, shortest, definitions, leaps) }
+
+  order = placing_order(contacts)
+  unsettled = locked_conflicts(contacts, order)
+  if not unsettled.is_empty() { fail LocksConflict { conflicts: unsettled } }
 
   var placements = List<Placement>(), booked = Bookings.new()
-  order = placing_order(contacts)
   for turn, position in order {
     invariant placements.size == turn and are_booked(placements, booked) and are_clear(placements)
     invariant every done, placement in placements {
@@ -194,6 +220,26 @@ fn placing_order(contacts: [Contact]) -> List<Int> {
   var positions = List.filled_by(contacts.size, position => position)
   positions.sort_by(at => (tier(contacts[at].priority), contacts[at].start, at))
   positions
+}
+
+// One conflict for each locked contact that's too close to any locked one before it in the order.
+// That names them all, without listing every pair.
+fn locked_conflicts(contacts: [Contact], order: [Int]) -> List<Conflict> {
+  var found = List<Conflict>()
+  var last_to_end = Map<Size, Int>()  // for each antenna, among its locked contacts so far
+  for later in order {
+    contact = contacts[later]
+    if not contact.is_locked() { break }
+    if last_to_end.get(contact.antenna) is some(earlier) {
+      end = contacts[earlier].end
+      if contact.start < end + contact.turnaround { found.push(Conflict { earlier, later }) }
+      if contact.end <= end { continue }
+    }
+
+    last_to_end[contact.antenna] = later
+  }
+
+  found
 }
 
 fn decide(

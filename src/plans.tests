@@ -99,3 +99,32 @@ test "locked contacts are placed ahead of priority 1, and kept however short" {
   plan = plan_of(["A,North,1000,2000,1", "B,North,3000,3100,locked", "C,North,1500.5,1501,locked"])
   expect plan.outcomes() == ["C kept", "B kept", "A 1000-1380 C"]
 }
+
+// The positions of the locked contacts that prevent a plan.
+fn refused_pairs(rows: [Str]) -> List<(Int, Int)> {
+  _ = plan_of(rows) catch LocksConflict(locked) {
+    return locked.conflicts.map(conflict => (conflict.earlier, conflict.later))
+  }
+
+  []
+}
+
+test "locked contacts need just their turnaround, and only at the same antenna" {
+  first = "A,North,1000,1100.5,locked"
+  expect plan_of([first, "B,North,1220.5,1300,locked", "A,South,1000,1100,locked"]).keeps_all()
+  expect refused_pairs([first, "B,North,1220.499999999,1300,locked"]) == [(0, 1)]
+  expect refused_pairs([first, first, first]) == [(0, 1), (0, 2)]
+}
+
+test "every locked contact that conflicts with another is named" {
+  rows: List<Str> = [
+    "CHAINED,North,3400,3600,locked",
+    "LONG,North,1000,3000,locked",
+    "INSIDE,North,1100,1200,locked",
+    "URGENT,North,1000,4000,1",
+    "ACROSS,North,2900,3500,locked",
+    "CLEAR,North,3720,3800,locked",
+  ]
+
+  expect refused_pairs(rows) == [(1, 2), (1, 4), (4, 0)]
+}
