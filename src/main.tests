@@ -863,12 +863,12 @@ test "a new leap second can bring locked contacts into conflict" with scenarios 
 // A plain model of `plan`, on the times and sheets of the model of `check`. A request's edges are a
 // few half seconds past its slots', so that stretches often tie or nearly do.
 type Nudge = Int where 0 <= it <= 3
-type Rank = Int where 0 <= it <= 3
-const priority_cells: [Str; 4] = ["1", "9", "99", ""]
+type Rank = Int where 0 <= it <= 4
+const priority_cells: [Str; 5] = ["locked", "1", "9", "99", ""]
 
 data Request { booking: Booking, start_nudge: Nudge, end_nudge: Nudge, rank: Rank }
 type Requests = List<Request> where it.size <= 10
-data Asked { position: Int, pass: Pass, rank: Rank }
+data Asked { position: Int, pass: Pass, rank: Rank, file: Text }
 
 table Shortest | option: Str   | halves: Int {
   usual        | ""            | 120
@@ -927,20 +927,67 @@ fn model_line(pass: Pass, rank: Rank) -> Text {
   "{pass.site},{pass.dish},{pass.satellite},{times},{priority_cells[rank]}\n"
 }
 
+fn write_model_files(all: [Asked]) {
+  write_file("network", model_network())
+  for file in ["a", "b"] {
+    own = all.filter(asked => asked.file == file)
+    write_file(file, ranked_header + own.map(asked => model_line(asked.pass, asked.rank)).join(""))
+  }
+}
+
+fn model_place(asked: Asked, all: [Asked]) -> Text {
+  "{asked.file}:{2 + all[..asked.position].count(other => other.file == asked.file)}"
+}
+
+// The position of each locked contact that's refused, and the message for it.
+fn model_refusals(all: [Asked]) -> List<(Int, Text)> {
+  locked = all.filter(asked => asked.rank == 0).sorted_by(asked => asked.pass.start)
+  var refusals = List<(Int, Text)>()
+  for index, asked in locked {
+    rivals = locked[..index].filter(other => not is_model_clear(asked.pass, other.pass))
+    rival = rivals.min_by(other => -other.pass.end) else continue
+    message = "{model_place(asked, all)}: {asked.pass.satellite} is locked, but conflicts with the "
+      + "locked contact at {model_place(rival, all)}: {model_troubles(asked.pass, [rival.pass])[0]}"
+    refusals.push((asked.position, message))
+  }
+
+  refusals
+}
+
+// If locked contacts conflict, expects no plan, and lowers those that are refused to priority 1.
+fn unlock_refused(edit all: List<Asked>) {
+  refusals = model_refusals(all)
+  if refusals.is_empty() { return }
+  expected = refusal(refusals.map(pair => pair.1[..]))
+  with_tool(() => {
+    write_model_files(all)
+    expect passes("plan a b") == expected
+  })
+
+  locked = all.filter(asked => asked.rank == 0)
+  for asked in locked {
+    has_conflict = locked.any(other => model_trouble(asked.pass, other.pass) is not none)
+    expect expected.stderr.contains(" {model_place(asked, all)}: ") == has_conflict
+  }
+
+  for (position, _) in refusals { all[position].rank = 1 }
+}
+
 test "plan prints what a plain model does, and check finds its CSV clear" (
   requests: Requests,
   shortest: Shortest,
 ) with scenarios {
-  var files = [copy ranked_header, copy ranked_header], all = List<Asked>()
+  var all = List<Asked>()
   for position, request in requests.sorted_by(request => not request.booking.is_in_first_file) {
     Booking { site, dish, slot, more_slots, is_in_first_file } = request.booking
     start = slot * 40 + request.start_nudge
     end = (slot + 1 + more_slots) * 40 + request.end_nudge
     pass = Pass { site, dish, satellite: "S{position}", start, end }
-    files[if is_in_first_file { 0 } else { 1 }].add(model_line(pass, request.rank))
-    all.push(Asked { position, pass, rank: request.rank })
+    file = if is_in_first_file { "a" } else { "b" }
+    all.push(Asked { position, pass, rank: request.rank, file })
   }
 
+  unlock_refused(edit all)
   items = model_plan(all, shortest)
   counts = ["ok", "TRIMMED", "DROPPED"].map(status => items.count(item => item.status == status))
   summary = "{all.size.with_noun("contact", "contacts")}, "
@@ -953,9 +1000,7 @@ test "plan prints what a plain model does, and check finds its CSV clear" (
   }
 
   with_tool(() => {
-    write_file("network", model_network())
-    write_file("a", files[0])
-    write_file("b", files[1])
+    write_model_files(all)
     planned = passes("plan a b {shortest.option}")
     expect planned.stdout.lines().map(line => line.words().list().join(" "))
       == Site.all.flat_map(site => model_sheet(site, in_order)) + [summary]

@@ -1,6 +1,6 @@
 #!/bin/sh
 # Checks a large schedule that runs through a smear, and a small one where everything conflicts.
-# Then plans half a million contacts at one antenna.
+# Then plans half a million contacts at one antenna, with and without locks.
 set -eu
 
 examples=$(dirname "$0")/../examples
@@ -74,9 +74,30 @@ awk 'BEGIN {
 }' > contacts
 expect_plan "500,000 contacts, 250,000 kept, 125,000 trimmed, 125,000 dropped." "375,000 contacts"
 
+# Lock that plan, and ask urgently for each hour's last contact and the time after it.
+sed '1!s/[^,]*$/locked/' planned > sent
+awk 'BEGIN {
+  print "station,antenna,satellite,start,end,priority"
+  for (i = 0; i < 125000; i++) {
+    s = 1500000000 + i * 3600
+    printf "Goldstone,North,U%d,%d,%d,1\n", i, s + 1200, s + 3000
+  }
+}' > contacts
+tail -n +2 sent | tee locked >> contacts
+expect_plan "500,000 contacts, 375,000 kept, 125,000 trimmed, 0 dropped." "500,000 contacts"
+grep ',locked$' planned | cmp locked -
+
 # Every pair of these conflicts, but each has only one rival that was placed.
 awk 'BEGIN {
   print "station,antenna,satellite,start,end,priority"
   for (i = 0; i < 500000; i++) print "Canberra,North,S" i ",1930:0,1930:600," 99 - i % 99
 }' > contacts
 expect_plan "500,000 contacts, 1 kept, 0 trimmed, 499,999 dropped." "1 contact"
+
+# If they're all locked, there's no plan, and a message for each but the first, not for each pair.
+sed '1!s/[^,]*$/locked/' contacts > sent
+code=0
+passes plan sent > out 2> err || code=$?
+test "$code" = 2
+test ! -s out
+test "$(grep -c 'conflicts with the locked contact at sent:2:' err)" = 499999
