@@ -27,6 +27,7 @@ spec fn is_all_input_good() -> Bool {
     and leap_file.parse never failed
     and network.parse never failed
     and contacts.parse never failed
+    and Plan.of never failed
 }
 
 // Reconciles satellite contact schedules that are written in different time scales.

@@ -141,6 +141,11 @@ spec fn are_booked(placed: [Placement], booked: Bookings) -> Bool {
 pub type Plan { pub readonly placements: List<Placement> }
   claim are_clear(@placements)
 
+  // No plan ever trims or drops a locked contact.
+  claim every placement in @placements {
+    if placement.asked.priority is some(:locked) { placement.decision is :kept }
+  }
+
 // Some locked contacts conflict, so no plan could both keep them and be clear. Each conflict has
 // two positions in the input.
 pub data LocksConflict { conflicts: List<Conflict> }
@@ -225,9 +230,43 @@ fn placing_order(contacts: [Contact]) -> List<Int> {
 // One conflict for each locked contact that's too close to any locked one before it in the order.
 // That names them all, without listing every pair.
 fn locked_conflicts(contacts: [Contact], order: [Int]) -> List<Conflict> {
+  proved require every position in 0..contacts.size { order.has(position) }
+  proved require every j in 0..order.size {
+    every i in 0..j { comes_before(contacts, order[i], order[j]) }
+  }
+
+  claim every conflict in result { locks_conflict(contacts, conflict.earlier, conflict.later) }
+  claim every later in 0..contacts.size {
+    every earlier in 0..contacts.size {
+      if locks_conflict(contacts, earlier, later) {
+        any conflict in result { conflict.later == later }
+      }
+    }
+  }
+
   var found = List<Conflict>()
   var last_to_end = Map<Size, Int>()  // for each antenna, among its locked contacts so far
-  for later in order {
+  for turn, later in order {
+    invariant every conflict in found { locks_conflict(contacts, conflict.earlier, conflict.later) }
+    invariant every antenna, last in last_to_end {
+      order[..turn].has(last) and contacts[last].antenna == antenna
+    }
+
+    invariant every i in 0..turn {
+      done = contacts[order[i]]
+      done.is_locked()
+        and last_to_end.get(done.antenna) is some(last)
+        and done.end <= contacts[last].end
+    }
+
+    invariant every j in 0..turn {
+      every i in 0..j {
+        if locks_conflict(contacts, order[i], order[j]) {
+          any conflict in found { conflict.later == order[j] }
+        }
+      }
+    }
+
     contact = contacts[later]
     if not contact.is_locked() { break }
     if last_to_end.get(contact.antenna) is some(earlier) {
