@@ -29,6 +29,11 @@ expect_text err '5 contacts, 3 kept, 2 trimmed, 0 dropped.'
 mv out planned
 expect_exit 0 passes check planned
 
+# The README's late request gives way to that plan, once it's locked.
+sed '1!s/[^,]*$/locked/' planned > sent
+expect_exit 1 passes plan sent "$examples/late.csv" --csv
+echo Canberra,North,URGENT,1930:737,1930:1100,1 | cat sent - | diff - out
+
 # Sheets that were lost mustn't pass for a verdict.
 if [ -w /dev/full ]; then
   to_full_disk() { "$@" > /dev/full; }
