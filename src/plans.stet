@@ -252,6 +252,7 @@ fn locked_conflicts(contacts: [Contact], order: [Int]) -> List<Conflict> {
       order[..turn].has(last) and contacts[last].antenna == antenna
     }
 
+    // No contact so far ends after its antenna's entry, so that's the only one to compare with.
     invariant every i in 0..turn {
       done = contacts[order[i]]
       done.is_locked()
@@ -350,6 +351,7 @@ pub fn Plan.rivals(self) -> List<List<Int>> {
 
   var rivals = List<List<Int>>(), booked = Bookings.new()
   for turn, placement in @placements {
+    // What's booked is what had been when this turn's contact was placed.
     invariant rivals.size == turn and are_booked(@placements[..turn], booked)
 
     near = rivals_of(placement.asked, booked, proof_only(@placements[..turn]))

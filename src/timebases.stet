@@ -254,6 +254,7 @@ pub proof fn settled_reading_stays(
   prove every day: i128 {
     if day <= leaps.expiry { later.offset_on(day) == leaps.offset_on(day) }
   } by {
+    // The later table only adds entries after the expiry, which leave this day's offset alone.
     offset_stays(leaps, later, day)
   }
 }
