@@ -12,6 +12,8 @@ const spans_lines = "a cell spans lines, and a stray quote may be why"
 const cut_short =
   "the file may have been cut short: a whole one needs a line break (LF or CRLF) at its end"
 
+const stray_lock = "'locked' is in a column that's ignored: a lock belongs in the 'priority' column"
+
 fn with_tool(scene: fn()) {
   scenarios.run(main, autostart: false, () => {
     write_file("leaps", samples.published_file)
@@ -822,6 +824,68 @@ test "neither another word nor 0 locks a contact" with scenarios {
     write_file("a", ranked_header + rows)
     expect passes("plan a {option}")
       == refusal(["a:3: the priority '{cell}' isn't a number from 1 to 99 or 'locked'"])
+  })
+}
+
+test "plan refuses a lock in a misnamed column, which check ignores" with scenarios {
+  name = each("priorty", "priority\u{a0}", "")
+  rows = "Canberra,North,A,1930:200,1930:1500,locked\nCanberra,North,B,1930:100,1930:900,1\n"
+  stdout = """
+    Kiruna, in scale utc (civil)
+      No contacts.
+
+    Canberra, in scale gps (weeks epoch 1980-01-06T00:00:19 TAI)
+      Start     End        Elapsed  Antenna  Satellite  Status
+      1930:100  1930:900   800 s    North    B          CONFLICT
+          overlap of 700 s with A of Canberra, 1930:200 to 1930:1500
+      1930:200  1930:1500  1300 s   North    A          CONFLICT
+          overlap of 700 s with B of Canberra, 1930:100 to 1930:900
+
+    2 contacts, 1 overlap, 0 short turnarounds.
+
+    """
+  with_stations(["Kiruna", "Canberra"], () => {
+    write_file("a", "{header.trim()},{name}\n{rows}")
+    write_file("b", header)
+    expect passes("plan a --csv") == refusal(["a:2: {stray_lock}"])
+    expect passes("check a b") == CommandResult { exit_code: 1, stdout }
+  })
+}
+
+test "a late request can't trim a contact whose lock went into its notes" with scenarios {
+  sent = """
+    station,antenna,satellite,start,end,priority,notes
+    Canberra,North,B,1930:3000,1930:3600,locked,sent
+    Canberra,North,A,1930:200,1930:1500,2, Locked\u{20}
+
+    """
+  with_tool(() => {
+    write_file("late", "{ranked_header}Canberra,North,URGENT,1930:500,1930:1100,1\n")
+    write_file("sent", sent)
+    expect passes("plan late sent") == refusal(["sent:3: {stray_lock}"])
+  })
+}
+
+test "a note may repeat a lock or mention one, and a satellite may be called locked"
+    with scenarios {
+  input = """
+    station,antenna,satellite,start,end,priority,notes
+    Canberra,North,A,1930:200,1930:1500,locked,LOCKED
+    Canberra,North,locked,1930:1400,1930:2000,1,unlocked
+    Canberra,North,C,1930:1900,1930:2500,,gate locked
+
+    """
+  stdout = """
+    station,antenna,satellite,start,end,priority
+    Canberra,North,A,1930:200,1930:1500,locked
+    Canberra,North,locked,1930:1620,1930:2000,1
+    Canberra,North,C,1930:2120,1930:2500,
+
+    """
+  stderr = "3 contacts, 1 kept, 2 trimmed, 0 dropped.\n"
+  with_tool(() => {
+    write_file("a", input)
+    expect passes("plan a --csv") == CommandResult { exit_code: 1, stdout, stderr }
   })
 }
 
