@@ -889,6 +889,72 @@ test "a note may repeat a lock or mention one, and a satellite may be called loc
   })
 }
 
+table Cell | written: Str         | is_lock: Bool | is_priority: Bool {
+  empty    | ""                   | false         | true
+  rank     | "2"                  | false         | true
+  lock     | "locked"             | true          | true
+  capitals | " LOCKED\t"          | true          | true
+  quoted   | `" Locked"`          | true          | true
+  no_break | "\u{a0}locked\u{a0}" | true          | false
+  unlocked | "unlocked"           | false         | false
+  mention  | `"locked, we hope"`  | false         | false
+}
+
+table Heading | written: Str {
+  priority    | " Priority"
+  misspelled  | "priorty"
+  no_break    | "priority\u{a0}"
+  unnamed     | ""
+}
+
+// Two of the cells come before the contact's own, and two come after.
+data Extras { cells: [Cell; 4], is_at_north: Bool }
+type ExtraRows = List<Extras> where 1 <= it.size <= 3
+
+test "a contact that says locked in any extra column keeps its times, or its row is refused" (
+  rows: ExtraRows,
+  heading: Heading,
+  is_heading_first: Bool,
+) with scenarios {
+  at = if is_heading_first { 0 } else { 2 }
+  var names: [Str; 4] = ["id", "", "sent", "notes"]
+  names[at] = heading.written
+  var sent = "{names[..2].join(",")},{header.trim()},{names[2..].join(",")}\n"
+  var late = copy ranked_header, planned = copy ranked_header, refusals = List<Text>()
+  for week, row in rows {
+    antenna = if row.is_at_north { "North" } else { "East" }
+    cells = row.cells.map(cell => cell.written)
+    contact = "Canberra,{antenna},locked,{week}:200,{week}:900"
+    sent.add("{cells[..2].join(",")},{contact},{cells[2..].join(",")}\n")
+    late.add("Canberra,North,URGENT,{week}:200,{week}:900,1\n")
+
+    priority = if heading is :priority { row.cells[at] } else { Cell.empty }
+    place = "sent:{week + 2}"
+    if not row.is_at_north {
+      refusals.push("{place}: the network has no antenna 'East'")
+    } else if not priority.is_priority {
+      text = priority.written.trim_chars("\"")
+      refusals.push("{place}: the priority '{text}' isn't a number from 1 to 99 or 'locked'")
+    } else if priority.is_lock {
+      planned.add("{contact},locked\n")
+    } else if row.cells.any(cell => cell.is_lock) {
+      refusals.push("{place}: {stray_lock}")
+    }
+  }
+
+  with_tool(() => {
+    write_file("sent", sent)
+    write_file("late", late)
+    answer = passes("plan sent late --csv")
+    if refusals.is_empty() {
+      expect answer.exit_code == 1
+      expect answer.stdout.lines().filter(line => not line.contains("URGENT")) == planned.lines()
+    } else {
+      expect answer == refusal(refusals.map(message => message[..]))
+    }
+  })
+}
+
 test "there's no plan if locked contacts conflict, and both lines are named" with scenarios {
   first = "Canberra,North,TERRA,1930:137,1930:737,locked\n"
     + "Canberra,South,AURA,1930:1000,1930:1600,locked\n"
