@@ -22,8 +22,10 @@
 9. A plan has no overlap and no short turnaround: `check` accepts its CSV and finds it clear.
 10. A contact never gets time that it didn't ask for, and never loses any to one that comes later in
     the order of placing.
-11. No plan ever trims or drops a locked contact.
-12. A schedule with no locked contact gets the same plan as it did before contacts could be locked.
+11. If I get a plan, every contact with `locked` in its priority or in an ignored column keeps exactly
+    its times.
+12. A schedule with no locked contact gets the same plan as it did before contacts could be locked,
+    unless it's refused for `locked` in an ignored column.
 
 ## Other rules
 - Antennas are shared. They're declared once for the whole network, and any station may book any.
@@ -73,6 +75,8 @@
   mistakes in its whole lines. Its unfinished line isn't checked.
 - A priority may have leading zeros, but no sign. A row with a bad priority and another mistake is
   reported for the other.
+- A row with `locked` in an ignored column and another mistake, even a bad priority, is reported for the
+  other. Any Unicode space around that `locked` is left out, including a no-break one.
 - Locked contacts conflict by `check`'s rule, so a short turnaround counts, and so does a repeated row.
   That's looked for only once the rest of the input is good.
 - A locked contact gets one message if it conflicts with any that's before it, by true start and then

@@ -1,5 +1,6 @@
 // Reads the contacts that stations submit as CSV, and places them on the timeline.
 import csv
+import unicode
 import ./leaps { LeapTable }
 import ./mistakes { Mistake }
 import ./network { Network, Turnaround, is_printable }
@@ -14,7 +15,7 @@ pub type Rank = u8 where 1 <= it <= 99
 // A locked contact is already in its satellite's command queue, so its times can't change.
 pub type Priority = locked | ranked(Rank)
 
-// What to do with a file's `priority` column, if it has one.
+// What to do with a file's `priority` column, if it has one, and with a lock in any other column.
 pub type Priorities = ignored | used
 
 // Where a contact was read. `file` is a position in the command's files, and the first line is 1.
@@ -139,12 +140,31 @@ fn parse_rows(
     row = positions.map(position => reader.row[position].trim())
     priority = if priority_at is some(position) { reader.row[position].trim() } else { "" }
     origin = Origin { file: file_position, line: at + 1 }
-    contacts.push(parse_row(row, priority, origin, definitions, leaps)) catch invalid {
+    contact = parse_row(row, priority, origin, definitions, leaps) catch invalid {
       mistakes.push(Mistake { line: at + 1, message: invalid.message })
+      continue
+    }
+
+    if priorities is :used and not contact.is_locked() and has_lock_cell(reader.row, positions) {
+      mistakes.push(stray_lock(at))
+    } else {
+      contacts.push(contact)
     }
   }
 
   contacts
+}
+
+// Whether a cell says `locked`, other than those at `positions`, where it would just be a name.
+// No-break spaces are trimmed too, since they can't be seen and a missed lock costs a pass.
+fn has_lock_cell(cells: [Text], positions: [Int]) -> Bool {
+  for position, cell in cells {
+    if not positions.has(position) and unicode.trim(cell).equals_no_case_ascii("locked") {
+      return true
+    }
+  }
+
+  false
 }
 
 // Reads the line at `at` into `reader.row`. CSV would let a quoted cell go on to later lines, but
@@ -180,6 +200,13 @@ fn cut_short(file: [u8]) -> Mistake {
 
 fn broken_csv(at: Int, kind: csv.ErrorKind) -> Mistake {
   Mistake { line: at + 1, message: "{kind.message()}" }
+}
+
+fn stray_lock(at: Int) -> Mistake {
+  Mistake {
+    line: at + 1,
+    message: "'locked' is in a column that's ignored: a lock belongs in the 'priority' column",
+  }
 }
 
 fn missing_column(column: Str) -> Mistake {

@@ -34,6 +34,12 @@ sed '1!s/[^,]*$/locked/' planned > sent
 expect_exit 1 passes plan sent "$examples/late.csv" --csv
 echo Canberra,North,URGENT,1930:737,1930:1100,1 | cat sent - | diff - out
 
+# If a column follows the priority, that recipe puts the locks there, and there's no plan.
+sed 's/$/,notes/' planned | sed '1!s/[^,]*$/locked/' > noted
+expect_exit 2 passes plan noted "$examples/late.csv"
+expect_text err "noted:2: 'locked' is in a column that's ignored"
+test ! -s out
+
 # Sheets that were lost mustn't pass for a verdict.
 if [ -w /dev/full ]; then
   to_full_disk() { "$@" > /dev/full; }
