@@ -186,6 +186,22 @@ test "a contacts file gives sheets just when it's cut at the end of a line" with
   })
 }
 
+test "a network file that's cut short can't hide a short turnaround" with scenarios {
+  whole = "scale gps weeks epoch 1980-01-06T00:00:19 TAI\nstation Canberra scale gps\n"
+    + "antenna North turnaround 2m30s\n"
+  with_tool(() => {
+    write_file(
+      "a",
+      "{header}Canberra,North,A,1930:100,1930:900\nCanberra,North,B,1930:1030,1930:1500\n",
+    )
+    write_file("network", whole)
+    expect passes("check a").stdout.ends_with("\n2 contacts, 0 overlaps, 1 short turnaround.\n")
+
+    write_file("network", whole.trim_suffix("30s\n"))
+    expect passes("check a") == refusal(["network:3: {cut_short}"])
+  })
+}
+
 test "the leap table and the network file need no line break at their ends" with scenarios {
   with_tool(() => {
     write_file("leaps", "#@ 3991593600\n2272060800 10")
