@@ -202,6 +202,34 @@ test "a network file that's cut short can't hide a short turnaround" with scenar
   })
 }
 
+// Most of these lines would still be valid, but mean something else, if they stopped early.
+const fragile_network = "\u{feff}scale j civil\nscale jst civil offset +09:00\r\n"
+  + "scale fog smeared before 1h after 1h60m # på is\n\n"
+  + "station Tokyo scale jst\nantenna North turnaround 2m30s\nantenna South turnaround 1s\n"
+
+test "a network file that's cut anywhere is refused, or gives the same answers" with scenarios {
+  rows = "Tokyo,North,A,2017-01-01T09:00:00,2017-01-01T09:10:00\n"
+    + "Tokyo,North,B,2017-01-01T09:12:10,2017-01-01T09:20:00\n"
+  command = each("check a", "plan a", "convert --from jst --to fog 2017-01-01T09:00:00")
+  with_tool(() => {
+    write_file("a", header + rows)
+    write_file("network", fragile_network)
+    whole = passes(command)
+    expect whole.exit_code < 2
+    for size in 0..fragile_network.size {
+      arrived = fragile_network.bytes[..size]
+      write_file("network", arrived)
+      answer = passes(command)
+      if not arrived.ends_with("\n") {
+        expect answer == refusal(["network:{arrived.split('\n').count()}: {cut_short}"])
+      } else if answer != whole {
+        expect answer.exit_code == 2 and answer.stdout == ""
+        expect answer.stderr.contains("the network has no ")
+      }
+    }
+  })
+}
+
 test "the leap table and the network file need no line break at their ends" with scenarios {
   with_tool(() => {
     write_file("leaps", "#@ 3991593600\n2272060800 10")

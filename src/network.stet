@@ -15,6 +15,9 @@ pub type Network {
 }
 
 pub fn parse(text: Str, leaps: LeapTable) -> Network {
+  // A line that stops early may still be valid, as 2m30s is when it's cut to 2m.
+  claim if succeeds { text.ends_with("\n") }
+
   var network = Network {}
   for index, line in text.lines() {
     network.define(line.cut('#').0.words().list(), leaps) catch invalid {
