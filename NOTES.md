@@ -18,7 +18,8 @@
    plan's sheet, a trimmed contact has that time beneath its new one.
 6. I never get a sheet that looks clear because some of the input couldn't be read.
 7. If I get sheets, every line after a file's header, unless it's blank, is exactly one contact on them.
-8. A contacts file that's cut off in the middle of a line never gives a sheet.
+8. A contacts file that's cut off in the middle of a line never gives a sheet. A network file that's
+   cut short, anywhere, never changes a time or a verdict that I'm given.
 9. A plan has no overlap and no short turnaround: `check` accepts its CSV and finds it clear.
 10. A contact never gets time that it didn't ask for, and never loses any to one that comes later in
     the order of placing.
@@ -73,6 +74,7 @@
 - A quote that's left open, with no other on a later line, is reported as one that isn't closed.
 - A contacts file with no line break at its end, even an empty one, is reported as cut short, after any
   mistakes in its whole lines. Its unfinished line isn't checked.
+- So is a network file, but a mistake in an earlier line is reported instead.
 - A priority may have leading zeros, but no sign. A row with a bad priority and another mistake is
   reported for the other.
 - A row with `locked` in an ignored column and another mistake, even a bad priority, is reported for the

@@ -5,6 +5,7 @@ import ./leaps { LeapTable }
 import ./mistakes { Mistake }
 import ./network { Network, Turnaround, is_printable }
 import ./scales { Invalid }
+import ./text_files { cut_short }
 import ./timeline { Instant }
 
 const columns: [Str; 5] = ["station", "antenna", "satellite", "start", "end"]
@@ -74,8 +75,7 @@ pub fn parse(
 
   claim if succeeds { are_as_parsed(result) }
 
-  // What follows the last line break isn't read, since it may stop anywhere, even in a character.
-  whole_lines = if file.find_last('\n') is some(at) { file[..at + 1] } else { file[..0] }
+  whole_lines = text_files.whole_lines(file)
   is_cut_short = not file.ends_with("\n")
   if is_cut_short and whole_lines.trim().is_empty() {
     fail Rejected { mistakes: [cut_short(file)] }
@@ -189,13 +189,6 @@ fn read_header(edit reader: csv.LineReader, lines: [Str], at: Int) -> List<Text>
   names = header.filter(name => not name.is_empty())
   if Set.of(names).size < names.size { fail broken_csv(at, :duplicate_column) }
   header
-}
-
-fn cut_short(file: [u8]) -> Mistake {
-  Mistake {
-    line: file.split('\n').count(),
-    message: "the file may have been cut short: a whole one needs a line break (LF or CRLF) at its end",
-  }
 }
 
 fn broken_csv(at: Int, kind: csv.ErrorKind) -> Mistake {

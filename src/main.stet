@@ -14,6 +14,7 @@ import ./plan_sheets { PlanReport }
 import ./plans { Plan }
 import ./scales { Scale }
 import ./sheets { Report }
+import ./text_files
 import ./timeline { ticks_per_nano }
 
 // No sheet or plan is written once any input has turned out to be unreadable or wrong.
@@ -22,8 +23,8 @@ claim before PlanReport.write_sheets(_, _) { is_all_input_good() }
 claim before plan_csv.write(_, _, _) { is_all_input_good() }
 
 spec fn is_all_input_good() -> Bool {
-  io.read_text never failed
-    and io.read never failed
+  io.read never failed
+    and text_files.decode never failed
     and leap_file.parse never failed
     and network.parse never failed
     and contacts.parse never failed
@@ -75,26 +76,24 @@ fn read_bytes(file: cli.File) -> List<u8> {
   io.read(file.path()) catch e { fail bad_input("{e.unquoted()}") }
 }
 
-fn read_file(file: cli.File) -> Text {
-  // It's all of that file, but for a byte-order mark.
-  claim if succeeds {
-    any io.read_text(path, _) returned whole {
-      path == file.path() and (whole == result or whole.bytes == "\u{feff}".bytes + result.bytes)
-    }
-  }
-
-  text = io.read_text(file.path()) catch e { fail bad_input("{e.unquoted()}") }
-  text.trim_prefix("\u{feff}")
+spec fn was_read(file: cli.File, bytes: [u8]) -> Bool {
+  any io.read(path, _) returned whole { path == file.path() and whole == bytes }
 }
 
 fn read_leaps(file: cli.File) -> LeapTable {
-  text = read_file(file)
-  leap_file.parse(text) catch mistake { fail bad_input(mistake.describe(file.text())) }
+  claim before text_files.decode(bytes) { was_read(file, bytes) }
+
+  bytes = read_bytes(file)
+  leap_file.parse(text_files.decode(bytes)) catch mistake {
+    fail bad_input(mistake.describe(file.text()))
+  }
 }
 
 fn read_network(file: cli.File, leaps: LeapTable) -> Network {
-  text = read_file(file)
-  network.parse(text, leaps) catch mistake { fail bad_input(mistake.describe(file.text())) }
+  claim before network.parse(bytes, _) { was_read(file, bytes) }
+
+  bytes = read_bytes(file)
+  network.parse(bytes, leaps) catch mistake { fail bad_input(mistake.describe(file.text())) }
 }
 
 spec fn parsed_contacts() -> [Contact] {

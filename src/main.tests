@@ -57,7 +57,7 @@ test "convert prints nothing unless it can convert every time" with scenarios {
 
 test "a mistake in the definitions is reported with its file and line" with scenarios {
   with_tool(() => {
-    write_file("network", "\u{feff}scale utc civil\nstation A scale gps")
+    write_file("network", "\u{feff}scale utc civil\nstation A scale gps\n")
     expect passes("convert --from utc --to utc 0")
       == refusal(["network:2: no scale 'gps' is defined above this line"])
     write_file("leaps", "#@ 3991593600")
@@ -230,13 +230,15 @@ test "a network file that's cut anywhere is refused, or gives the same answers" 
   })
 }
 
-test "the leap table and the network file need no line break at their ends" with scenarios {
+test "the leap table needs no line break at its end, but the network file does" with scenarios {
   with_tool(() => {
     write_file("leaps", "#@ 3991593600\n2272060800 10")
-    write_file("network", samples.network_file.trim())
     write_file("a", "{header}Canberra,South,TERRA,1930:17,1930:617\n")
     write_file("b", header)
     expect passes("check a b").stdout.ends_with("\n1 contact, 0 overlaps, 0 short turnarounds.\n")
+
+    write_file("network", samples.network_file.trim())
+    expect passes("check a b") == refusal(["network:14: {cut_short}"])
   })
 }
 
@@ -445,7 +447,7 @@ fn with_stations(names: [Str], scene: fn()) {
   })
 
   with_tool(() => {
-    write_file("network", lines.join("\n").replace("00:00:00 UTC", "00:00:19 TAI"))
+    write_file("network", lines.join("\n").replace("00:00:00 UTC", "00:00:19 TAI") + "\n")
     scene()
   })
 }
@@ -727,7 +729,7 @@ test "--csv quotes a name only for a comma or a quote, and reads back the same" 
   times = "2016-12-31T23:59:60.000000000+1/3ns,2017-01-01T00:00:00.5"
   planned = "{ranked_header}{cell},{cell},{cell},{times},7\n"
   with_tool(() => {
-    write_file("network", "scale u civil\nstation {name} scale u\nantenna {name} turnaround 0s")
+    write_file("network", "scale u civil\nstation {name} scale u\nantenna {name} turnaround 0s\n")
     write_file("a", planned)
     expect passes("plan a --csv")
       == CommandResult { stdout: planned, stderr: "1 contact, 1 kept, 0 trimmed, 0 dropped.\n" }

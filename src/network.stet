@@ -2,6 +2,7 @@
 import ./leaps { LeapTable }
 import ./mistakes { Mistake }
 import ./scales { Invalid, Scale, parse_length }
+import ./text_files
 import ./timeline { ticks_per_nano }
 
 // The least time that an antenna needs between two contacts, in ticks.
@@ -14,10 +15,11 @@ pub type Network {
   pub readonly antennas: Map<Text, Turnaround> = Map(),
 }
 
-pub fn parse(text: Str, leaps: LeapTable) -> Network {
+pub fn parse(file: [u8], leaps: LeapTable) -> Network {
   // A line that stops early may still be valid, as 2m30s is when it's cut to 2m.
-  claim if succeeds { text.ends_with("\n") }
+  claim if succeeds { file.ends_with("\n") }
 
+  text = text_files.decode(text_files.whole_lines(file))
   var network = Network {}
   for index, line in text.lines() {
     network.define(line.cut('#').0.words().list(), leaps) catch invalid {
@@ -25,6 +27,7 @@ pub fn parse(text: Str, leaps: LeapTable) -> Network {
     }
   }
 
+  if not file.ends_with("\n") { fail text_files.cut_short(file) }
   network
 }
 

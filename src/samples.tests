@@ -17,4 +17,4 @@ pub fn leaps_with_removal() -> LeapTable {
   changed
 }
 
-pub fn sample_network() -> Network { network.parse(network_file.utf8_lossy(), published_leaps()) }
+pub fn sample_network() -> Network { network.parse(network_file, published_leaps()) }
