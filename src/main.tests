@@ -14,6 +14,9 @@ const cut_short =
 
 const stray_lock = "'locked' is in a column that's ignored: a lock belongs in the 'priority' column"
 
+const leap_left_open = "the table leaves open whether a leap second comes just before its expiry, "
+  + "so it needs an entry for that day, or another expiry"
+
 fn with_tool(scene: fn()) {
   scenarios.run(main, autostart: false, () => {
     write_file("leaps", samples.published_file)
@@ -78,6 +81,21 @@ test "a published table that's cut short can't make a schedule look clear" with 
     expect passes("check contacts") == refusal([
       "leaps: the table is cut short: it has a #$ line, as a published one does, but no #h line",
     ])
+  })
+}
+
+test "a table can't expire at a midnight whose leap second it may have missed" with scenarios {
+  convert = "convert --from cloud --to gps 2016-12-31T23:59:59"
+  with_stations([], () => {
+    write_file("leaps", "#@ 3692217600\n3644697600 36\n")
+    expect passes(convert) == refusal(["leaps:1: {leap_left_open}"])
+
+    write_file("leaps", "#@ 3692217600\n3644697600 36\n3692217600 37\n")
+    expect passes(convert) == CommandResult { stdout: "1930:16.499988425+25/27ns\n" }
+
+    write_file("leaps", "3644697600 36\n3692217600 37\n#@ 3707856000\n")
+    expect passes("convert --from cloud --to gps 2017-03-01T00:00:00")
+      == refusal(["leaps:3: {leap_left_open}"])
   })
 }
 
