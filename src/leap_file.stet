@@ -18,6 +18,13 @@ pub fn parse(text: Str) -> LeapTable {
     result.entries.size == text.lines().count(line => has_fields(line))
   }
 
+  // With `scales.unmarked_text_stays`, this shows that no table to come changes an unmarked time.
+  claim if succeeds {
+    every later: LeapTable {
+      if later.may_follow(result) { later.continues(result) }
+    }
+  }
+
   var expiry: TableDay? = none, entries = List<(Int, Entry)>()
   for index, content in text.lines() {
     invariant entries.size == text.lines()[..index].count(each => has_fields(each))

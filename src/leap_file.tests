@@ -1,4 +1,7 @@
+import time
 import ./samples
+import ./scales { Scale }
+import ./smears { Smear }
 
 fn complaint(text: Str) -> Text {
   _ = parse(text) catch mistake { return mistake.describe("leaps") }
@@ -91,5 +94,41 @@ test "a published table with any one wrong byte is refused, or is still the same
   wrong = each("0123456789# \r\n".char_list())
   for at in 0..text.size {
     expect is_refused_or_unharmed("{text[..at]}{wrong}{text[at + 1..]}", original)
+  }
+}
+
+type Year = Int where 1973 <= it <= 9998
+type DaysEarly = Int where 0 <= it <= 2
+
+fn converted(text: Str, source: Scale, target: Scale, leaps: LeapTable) -> Text {
+  target.show(source.read(text, leaps), source, leaps)
+}
+
+test "a leap second that ends June or December changes no conversion that had no mark" (
+  year: Year,
+  is_june: Bool,
+  days_early: DaysEarly,
+  is_removal: Bool,
+  smear: Smear,
+) {
+  date = time.Date.of(year, if is_june { 7 } else { 1 }, 1) else panic("every month has a 1st")
+  midnight = date.start_of_day().seconds()
+  timestamp = midnight + 2_208_988_800
+  later = parse("#@ {timestamp}\n2272060800 10\n{timestamp} {if is_removal { 9 } else { 11 }}")
+  earlier = table_in("#@ {timestamp - days_early * 86_400}\n2272060800 10") else {
+    expect days_early == 0
+    return
+  }
+
+  after = smear.hours * 3600 - smear.lead_seconds
+  definition = "smeared before {smear.lead_seconds}s after {after}s"
+  smeared = Scale.define("smeared", definition.words().list(), earlier)
+  utc = Scale.define("utc", ["civil"], earlier)
+  for seconds_before in [2, 3600, 86_399, 86_400, 86_401, 2 * 86_400 + 1] {
+    text = time.format(Moment.from_seconds(midnight - seconds_before))
+    for (source, target) in [(smeared, utc), (utc, smeared)] {
+      shown = converted(text, source, target, earlier)
+      expect shown.ends_with(" (provisional)") or converted(text, source, target, later) == shown
+    }
   }
 }

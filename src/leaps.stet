@@ -1,5 +1,6 @@
 // The leap second table: how long each UTC day is, and where it lies in atomic time.
 // Days are counted from 1970-01-01, and atomic nanoseconds from the start of that day in TAI.
+import time
 import ./timeline { Nanos, nanos_per_day, nanos_per_second }
 
 // From 1972, when leap seconds began, to the end of 9998.
@@ -96,6 +97,16 @@ pub fn LeapTable.day_at(self, atomic_nanos: Nanos) -> Int {
 pub spec fn LeapTable.continues(self, earlier: LeapTable) -> Bool {
   earlier.entries.is_prefix_of(@entries)
     and every i in earlier.entries.size..@entries.size { @entries[i].day > earlier.expiry }
+}
+
+// This table has the earlier one's entries, and adds only leaps that the earlier one's author may
+// not have known of: any after its expiry, or one that ends June or December at that very midnight.
+pub spec fn LeapTable.may_follow(self, earlier: LeapTable) -> Bool {
+  earlier.entries.is_prefix_of(@entries) and every i in earlier.entries.size..@entries.size {
+    date = time.Date.from_day_number(@entries[i].day)
+    @entries[i].day > earlier.expiry
+      or (@entries[i].day == earlier.expiry and date.day == 1 and date.month % 6 == 1)
+  }
 }
 
 pub proof fn offset_stays(earlier: LeapTable, later: LeapTable, day: i128) {
