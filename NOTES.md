@@ -12,8 +12,11 @@
 3. `check` tells me of every overlap and every short turnaround at an antenna, judged in true elapsed
    time, and of none that isn't real.
 4. A civil time beyond the table's expiry is marked provisional, and a time that isn't marked won't
-   change when a later table comes out. That table may still lead to a different plan, and so to
-   another trimmed time, marked or not. A plan has `check`'s warning whenever `check` would give it.
+   change when a later table comes out. The limit is that a table is taken to know whether there's a
+   leap at the very midnight of its expiry. But a leap second at the end of June or December never
+   changes a conversion that an earlier, complete table left unmarked. A later table may still lead to
+   a different plan, and so to another trimmed time, marked or not. A plan has `check`'s warning
+   whenever `check` would give it.
 5. Every contact that I submit is on my sheet once, in my own scale, at the time that I gave. On a
    plan's sheet, a trimmed contact has that time beneath its new one.
 6. I never get a sheet that looks clear because some of the input couldn't be read.
@@ -64,6 +67,8 @@
 - A leap table needs an expiry. That and its entries have to be at midnights from 1972 to 9998. The
   entries have to be in order, no later than the expiry, and one second apart in TAI-UTC, either way,
   which stays within 9,999 seconds.
+- A table that expires on 1 January or 1 July with no entry for that day is reported at its `#@` line,
+  and only if it's otherwise good, including its hash. The entry may be its first.
 - A leap table with a `#$` line is taken to be a published one, and needs a `#h` line. Any table with a
   `#h` line has to match that hash. One with no hash is taken on trust.
 - In a CSV file, the header's case, other columns and the spaces around a cell are ignored. But no

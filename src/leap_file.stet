@@ -1,4 +1,5 @@
 // Reads a leap table in the format of leap-seconds.list, which the IERS publishes.
+import time
 import ./leaps { Entry, LeapTable, Offset, TableDay }
 import ./mistakes { Mistake }
 import ./sha1
@@ -25,7 +26,7 @@ pub fn parse(text: Str) -> LeapTable {
     }
   }
 
-  var expiry: TableDay? = none, entries = List<(Int, Entry)>()
+  var expiry: (Int, TableDay)? = none, entries = List<(Int, Entry)>()
   for index, content in text.lines() {
     invariant entries.size == text.lines()[..index].count(each => has_fields(each))
 
@@ -35,7 +36,7 @@ pub fn parse(text: Str) -> LeapTable {
         fail Mistake { line, message: "the table has a second expiry" }
       }
 
-      expiry = parse_day(timestamp.trim(), line)
+      expiry = (line, parse_day(timestamp.trim(), line))
       continue
     }
 
@@ -43,11 +44,28 @@ pub fn parse(text: Str) -> LeapTable {
     if not fields.is_blank() { entries.push((line, parse_entry(fields, line))) }
   }
 
-  expiry_day = expiry
+  (expiry_line, expiry_day) = expiry
     else fail Mistake { line: none, message: "the table has no expiry line, which starts with #@" }
   leaps = build_table(entries, expiry_day)
   check_hash(text, leaps)
+  if leaves_leap_open(leaps) {
+    fail Mistake {
+      line: expiry_line,
+      message: "the table leaves open whether a leap second comes just before its expiry, "
+        + "so it needs an entry for that day, or another expiry",
+    }
+  }
+
   leaps
+}
+
+// Leap seconds come at the end of June or December. One at the very midnight of the expiry would be
+// smeared over times before it, which have no mark.
+fn leaves_leap_open(leaps: LeapTable) -> Bool {
+  date = time.Date.from_day_number(leaps.expiry)
+  date.day == 1
+    and date.month is 1 | 7
+    and not leaps.entries.any(entry => entry.day == leaps.expiry)
 }
 
 // A published table gives the time of its update (#$) before its expiry, and ends with a hash (#h),

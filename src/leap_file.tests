@@ -17,9 +17,9 @@ test "the published table has 27 leap seconds" {
 }
 
 test "tabs, CR LF, other comments and an expiry at the end are accepted" {
-  leaps = parse("#hand made\r\n\r\n2272060800\t10\t# 1 Jan 1972\r\n#@\t2287785600\r\n#\tab cd")
+  leaps = parse("#hand made\r\n\r\n2272060800\t10\t# 1 Jan 1972\r\n#@\t2287526400\r\n#\tab cd")
   expect leaps.entries == [Entry { day: 730, offset: 10 }]
-  expect leaps.expiry == 912
+  expect leaps.expiry == 909
 }
 
 test complaint {
@@ -41,16 +41,16 @@ test "a table with a line missing or out of place is refused" {
     == "leaps:3: this entry isn't later than the one before it"
 }
 
-const hashed_lines = "#$\t3913697205\r\n#@\t2287785600\r\n2272060800\t10\r\n"
-const hash_ending = "e81763a3 8b5193b1 0881dc6f d4fe2416"
+const hashed_lines = "#$\t3913697233\r\n#@\t2287526400\r\n2272060800\t10\r\n"
+const hash_ending = "f1e33b65 5af23be9 251a9fa4 6dbb0914"
 
 test "a hash may be in either case, and may leave out leading zeros" {
-  first_word = each("095d939e", "95d939e", "095D939E")
+  first_word = each("0c44f1e6", "c44f1e6", "0C44F1E6")
   expect complaint("{hashed_lines}#h\t{first_word} {hash_ending}\r\n") == "accepted"
 }
 
 test "a hash that's wrong or malformed is refused" {
-  hash = each("", "ab cd", "1 {hash_ending}", "x {hash_ending}", "095d939e {hash_ending} 0")
+  hash = each("", "ab cd", "1 {hash_ending}", "x {hash_ending}", "0c44f1e6 {hash_ending} 0")
   expect complaint("{hashed_lines}#h {hash}")
     == "leaps:4: the table doesn't match its hash, so it's been damaged or edited"
 }
@@ -94,6 +94,30 @@ test "a published table with any one wrong byte is refused, or is still the same
   wrong = each("0123456789# \r\n".char_list())
   for at in 0..text.size {
     expect is_refused_or_unharmed("{text[..at]}{wrong}{text[at + 1..]}", original)
+  }
+}
+
+test "a table needs an entry for its expiry just when that's 1 January or 1 July" {
+  year = each(1973, 2016, 2100, 9998)
+  first = time.Date.of(year, 1, 1) else panic("every year has one")
+  for date in first.through(time.Date.of(year, 12, 31) else panic("every year has one")) {
+    timestamp = date.start_of_day().seconds() + 2_208_988_800
+    is_refused = "{date}".ends_with("-01-01") or "{date}".ends_with("-07-01")
+    expect complaint("2272060800 10\n#@ {timestamp}\n")
+      .starts_with(if is_refused { "leaps:2: the table leaves open" } else { "accepted" })
+    expect complaint("2272060800 10\n#@ {timestamp}\n{timestamp} 11\n") == "accepted"
+    expect complaint("#@ {timestamp}\n{timestamp} 11\n") == "accepted"
+  }
+}
+
+test "a table that leaves a leap open is reported for any other mistake first" {
+  for (rest, problem) in [
+    ("soon 11", "leaps:3: expected a whole number"),
+    ("2303683200 11", "leaps:3: this entry is later"),
+    ("#$ 3913697205", "leaps: the table is cut short"),
+    ("#h 0", "leaps:3: the table doesn't match its hash"),
+  ] {
+    expect complaint("#@ 2287785600\n2272060800 10\n{rest}\n").starts_with(problem)
   }
 }
 
