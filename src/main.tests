@@ -151,6 +151,17 @@ test "each bad row is reported, and one is enough to stop the sheets" with scena
   })
 }
 
+test "a byte that isn't UTF-8 is reported at its line, after the bad rows before it"
+    with scenarios {
+  rows = "Canberra,East,A,1930:0,1930:9,\nCanberra,North,B,1930:200,1930:900,elevation 5"
+  command = each("check", "plan")
+  with_tool(() => {
+    write_file("a", concat([noted_header, rows, [0xb0], "\n"]))
+    expect passes("{command} a")
+      == refusal(["a:2: the network has no antenna 'East'", "a:3: it isn't UTF-8 text"])
+  })
+}
+
 test "ditto marks can't hide a contact" with scenarios {
   rows = "Kiruna,North,AQUA,2020-03-01T10:00:00,2020-03-01T10:10:00,routine\n"
     + "Kiruna,North,AURA,2020-03-01T11:00:00,2020-03-01T11:10:00,\"\n"
