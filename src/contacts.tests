@@ -133,6 +133,36 @@ test "a file has to be UTF-8" {
     == ["in: it isn't UTF-8 text"]
 }
 
+type Row = good | blank | bad | broken | spoiled
+type Rows = List<Row> where it.size <= 6
+
+test "bad rows are reported up to the first line that's broken or isn't UTF-8" (
+  rows: Rows,
+  is_cut_short: Bool,
+) {
+  var file = copy header.bytes, expected = List<Text>(), has_ended = false
+  for index, row in rows {
+    (line, message) = match row {
+      :good => (concat(["Canberra,North,Å,1:0,1:9"]), "")
+      :blank => (concat([""]), "")
+      :bad => (concat(["Perth,North,A,1:0,1:9"]), "the network has no station 'Perth'")
+      :broken => (concat(["Canberra"]), "a row has a different number of cells than the header")
+      :spoiled => (concat(["Perth,North,", [0xc5], ",1:0,1:9"]), "it isn't UTF-8 text")
+    }
+
+    file.extend(concat([line, "\n"]))
+    if not has_ended and not message.is_empty() { expected.push("in:{index + 2}: {message}") }
+    if row is :broken | :spoiled { has_ended = true }
+  }
+
+  if is_cut_short {
+    file.push(0xc5)
+    expected.push(cut_short(file).describe("in"))
+  }
+
+  expect complaints(file) == expected
+}
+
 table Note  | written: Str  | is_fair: Bool {
   empty     | ""            | true
   plain     | "routine"     | true

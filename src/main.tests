@@ -162,6 +162,35 @@ test "a byte that isn't UTF-8 is reported at its line, after the bad rows before
   })
 }
 
+// Windows-1252, a character that stops early, one that's too long, a surrogate, and UTF-16's mark.
+const bad_bytes: List<List<u8>> = [
+  [0xb0],
+  [0xe2, 0x82],
+  [0xc0, 0xaf],
+  [0xed, 0xa0, 0x80],
+  [0xff, 0xfe],
+]
+
+table Input | good: Str {
+  leaps     | "\u{feff}# på is\r\n\n#@ 3991593600\n2272060800 10\n"
+  network   | "\u{feff}scale u civil # på is\r\n\nstation A scale u\n"
+  contacts  | "\u{feff}\nstation,antenna,satellite,start,end,\r\n\nCanberra,North,Å,1:0,1:9,\"a, b\"\n"
+}
+
+test "the first line that isn't UTF-8 is named, wherever it is in any file" with scenarios {
+  input = each(Input.all)
+  bad = each(bad_bytes)
+  good = input.good.bytes
+  with_tool(() => {
+    write_file("contacts", header)
+    for at in 0..good.size {
+      write_file(input.name, concat([good[..at], bad, good[at..], bad, "\n"]))
+      line = 1 + good[..at].count(byte => byte == '\n')
+      expect passes("check contacts") == refusal(["{input}:{line}: it isn't UTF-8 text"])
+    }
+  })
+}
+
 test "ditto marks can't hide a contact" with scenarios {
   rows = "Kiruna,North,AQUA,2020-03-01T10:00:00,2020-03-01T10:10:00,routine\n"
     + "Kiruna,North,AURA,2020-03-01T11:00:00,2020-03-01T11:10:00,\"\n"
