@@ -80,6 +80,9 @@
 - A contacts file with no line break at its end, even an empty one, is reported as cut short, after any
   mistakes in its whole lines. Its unfinished line isn't checked.
 - So is a network file, but a mistake in an earlier line is reported instead.
+- In a contacts file, a line that isn't UTF-8 counts as broken CSV: it's reported after the bad rows
+  before it, and ends that file's rows. In a network file or a leap table, the first such line is
+  reported in place of any other mistake.
 - A priority may have leading zeros, but no sign. A row with a bad priority and another mistake is
   reported for the other.
 - A row with `locked` in an ignored column and another mistake, even a bad priority, is reported for the

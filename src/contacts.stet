@@ -5,7 +5,7 @@ import ./leaps { LeapTable }
 import ./mistakes { Mistake }
 import ./network { Network, Turnaround, is_printable }
 import ./scales { Invalid }
-import ./text_files { cut_short }
+import ./text_files { cut_short, not_utf8 }
 import ./timeline { Instant }
 
 const columns: [Str; 5] = ["station", "antenna", "satellite", "start", "end"]
@@ -43,7 +43,7 @@ pub spec fn Contact.belongs_to(self, definitions: Network) -> Bool {
     and @turnaround == definitions.antennas.value_at(@antenna)
 }
 
-spec fn filled_line_count(lines: [Str]) -> Int { lines.count(line => not line.is_empty()) }
+spec fn filled_line_count(lines: [[u8]]) -> Int { lines.count(line => not line.is_empty()) }
 
 // These are just the contacts that `parse_row` has returned, in order.
 spec fn are_as_parsed(contacts: [Contact]) -> Bool {
@@ -70,7 +70,7 @@ pub fn parse(
   // There's a contact for every line that isn't blank, apart from the header, and none is dropped
   // or changed afterward.
   claim if succeeds {
-    file.utf8() is some(text) and result.size == filled_line_count(text.lines()) - 1
+    file.utf8() is some(text) and result.size == text.lines().count(line => not line.is_empty()) - 1
   }
 
   claim if succeeds { are_as_parsed(result) }
@@ -83,7 +83,7 @@ pub fn parse(
 
   var mistakes = List<Mistake>()
   contacts = parse_rows(
-    lines_of(whole_lines),
+    text_files.lines_of(whole_lines),
     definitions,
     leaps,
     priorities,
@@ -99,14 +99,9 @@ pub fn parse(
   contacts
 }
 
-fn lines_of(bytes: [u8]) -> List<Str> {
-  text = bytes.utf8() else fail Mistake { line: none, message: "it isn't UTF-8 text" }
-  text.lines()
-}
-
 // Returns the good rows' contacts, and adds a mistake for each of the other rows.
 fn parse_rows(
-  lines: [Str],
+  lines: [[u8]],
   definitions: Network,
   leaps: LeapTable,
   priorities: Priorities,
@@ -122,6 +117,9 @@ fn parse_rows(
   }
 
   claim if succeeds and mistakes.is_empty() { are_as_parsed(result) }
+  claim if succeeds {
+    every line in lines { is_utf8(line) }
+  }
 
   var reader = csv.line_reader(','), contacts = List<Contact>()
   reader.max_row_bytes = Size.largest()
@@ -133,6 +131,7 @@ fn parse_rows(
     // Each row so far has given a contact or a mistake.
     invariant contacts.size + mistakes.size
       == filled_line_count(lines[..at]) - 1 + old mistakes.size
+    invariant every line in lines[..at] { is_utf8(line) }
 
     if lines[at].is_empty() { continue }
     read_cells(edit reader, lines, at)
@@ -169,7 +168,8 @@ fn has_lock_cell(cells: [Text], positions: [Int]) -> Bool {
 
 // Reads the line at `at` into `reader.row`. CSV would let a quoted cell go on to later lines, but
 // then two stray quotes could hide the contacts between them.
-fn read_cells(edit reader: csv.LineReader, lines: [Str], at: Int) {
+fn read_cells(edit reader: csv.LineReader, lines: [[u8]], at: Int) {
+  if lines[at].utf8() is none { fail not_utf8(at + 1) }
   match reader.add_line(lines[at]) {
     :row if not lines[at].has('\r') => {}
     :invalid(kind) => fail broken_csv(at, kind)
@@ -183,7 +183,7 @@ fn read_cells(edit reader: csv.LineReader, lines: [Str], at: Int) {
 }
 
 // Returns the columns' names, trimmed and in lower case.
-fn read_header(edit reader: csv.LineReader, lines: [Str], at: Int) -> List<Text> {
+fn read_header(edit reader: csv.LineReader, lines: [[u8]], at: Int) -> List<Text> {
   read_cells(edit reader, lines, at)
   header = reader.row.map(name => name.trim().lower_ascii())
   names = header.filter(name => not name.is_empty())

@@ -130,7 +130,14 @@ test "a file that's cut short has its whole lines' mistakes reported too" {
 
 test "a file has to be UTF-8" {
   expect complaints(concat([header, "Canberra,North,", [0xc5], ",1:0,1:9\n"]))
-    == ["in: it isn't UTF-8 text"]
+    == ["in:2: it isn't UTF-8 text"]
+}
+
+test "a quote that's left open is judged by all the later lines, even if they aren't UTF-8" {
+  opened = concat([header, "Canberra,North,\"A,1:0,1:9\n", [0xb0], "\n"])
+  expect complaints(opened) == ["in:2: a quote isn't closed"]
+  expect complaints(concat([opened, "\"\n"]))
+    == ["in:2: a cell spans lines, and a stray quote may be why"]
 }
 
 type Row = good | blank | bad | broken | spoiled

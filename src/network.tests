@@ -40,3 +40,7 @@ test "an unfinished line isn't checked, and an earlier mistake is reported inste
   expect complaint("station A scale u\nscale u civil")
     == "net:1: no scale 'u' is defined above this line"
 }
+
+test "a line that isn't UTF-8 is reported ahead of any other mistake" {
+  expect complaint(concat(["dish A\n# 5", [0xb0], "\nscale u"])) == "net:2: it isn't UTF-8 text"
+}

@@ -21,6 +21,38 @@ pub fn decode(file: [u8]) -> Str {
     file == result.bytes or file == "\u{feff}".bytes + result.bytes
   }
 
-  text = file.utf8() else fail Mistake { line: none, message: "it isn't UTF-8 text" }
+  text = file.utf8() else {
+    at = file.find_invalid_utf8() else panic("the file isn't UTF-8")
+    fail not_utf8(file[..at].split('\n').count())
+  }
+
   text.trim_prefix("\u{feff}")
+}
+
+// The lines stay as bytes, so that those before one that isn't UTF-8 can still be read.
+pub fn lines_of(file: [u8]) -> List<[u8]> {
+  claim if every line in result { is_utf8(line) } { is_utf8(file) }
+  claim if file.utf8() is some(text) {
+    result.size == text.lines().size and every i, line in text.lines() { result[i] == line.bytes }
+  }
+
+  unmarked = file.strip_prefix("\u{feff}") else file
+  proof utf8_lines_join(unmarked)
+  unmarked.lines()
+}
+
+pub fn not_utf8(line: Int) -> Mistake { Mistake { line, message: "it isn't UTF-8 text" } }
+
+proof fn utf8_lines_join(bytes: [u8]) {
+  claim if every line in bytes.line_list() { is_utf8(line) } { is_utf8(bytes) }
+
+  end = bytes.find_or_end('\n')
+  if end < bytes.size and every line in bytes.line_list() { is_utf8(line) } {
+    first = bytes.line_list()[0]
+    rest = bytes[end + 1..]
+    utf8_lines_join(rest)
+    utf8_ascii(bytes[first.size..end + 1])
+    utf8_join(first, bytes[first.size..end + 1])
+    utf8_join(bytes[..end + 1], rest)
+  }
 }
