@@ -1,9 +1,7 @@
 # Notes
 
 ## Open questions
-- What should `plan` do when two locked contacts conflict? The ticket doesn't say. Keeping both would
-  break rule 9, and changing either would break rule 11. So for now it's bad input: there's no plan,
-  even for other antennas, the exit code is 2, and a person has to settle it.
+None.
 
 ## Rules that must always hold
 1. A sixty-first second is accepted where the leap table inserts one, and nowhere else.
@@ -30,6 +28,7 @@
     its times.
 12. A schedule with no locked contact gets the same plan as it did before contacts could be locked,
     unless it's refused for `locked` in an ignored column.
+13. If two locked contacts conflict, there's no plan for any antenna, and the exit code is 2.
 
 ## Other rules
 - Antennas are shared. They're declared once for the whole network, and any station may book any.

@@ -1,4 +1,6 @@
 # Reviews
+Since these were written, the owner has settled gaps 1, 3, 5, 8 and 13, and the question about two locked
+contacts that conflict. README.md and NOTES.md have those rules. The other gaps stay as they are.
 
 ## 2027-01-08, of 1a0f0b0 (contacts can be locked)
 **No bug found.**
