@@ -47,12 +47,5 @@ proof fn utf8_lines_join(bytes: [u8]) {
   claim if every line in bytes.line_list() { is_utf8(line) } { is_utf8(bytes) }
 
   end = bytes.find_or_end('\n')
-  if end < bytes.size and every line in bytes.line_list() { is_utf8(line) } {
-    first = bytes.line_list()[0]
-    rest = bytes[end + 1..]
-    utf8_lines_join(rest)
-    utf8_ascii(bytes[first.size..end + 1])
-    utf8_join(first, bytes[first.size..end + 1])
-    utf8_join(bytes[..end + 1], rest)
-  }
+  if end < bytes.size { utf8_lines_join(bytes[end + 1..]) }
 }
