@@ -78,7 +78,8 @@ None.
 - A quote that's left open, with no other on a later line, is reported as one that isn't closed.
 - A contacts file with no line break at its end, even an empty one, is reported as cut short, after any
   mistakes in its whole lines. Its unfinished line isn't checked.
-- So is a network file, but a mistake in an earlier line is reported instead.
+- A network file with no line break at its end is reported as cut short at its last line, which isn't
+  checked. A mistake in an earlier line is reported instead.
 - In a contacts file, a line that isn't UTF-8 counts as broken CSV: it's reported after the bad rows
   before it, and ends that file's rows. In a network file or a leap table, the first such line is
   reported in place of any other mistake.

@@ -19,7 +19,7 @@ pub fn parse(text: Str) -> LeapTable {
     result.entries.size == text.lines().count(line => has_fields(line))
   }
 
-  // With `scales.unmarked_text_stays`, this shows that no table to come changes an unmarked time.
+  // By `scales.unmarked_text_stays`, no table that may follow changes an unmarked time.
   claim if succeeds {
     every later: LeapTable {
       if later.may_follow(result) { later.continues(result) }

@@ -36,9 +36,9 @@ pub fn lines_of(file: [u8]) -> List<[u8]> {
     result.size == text.lines().size and every i, line in text.lines() { result[i] == line.bytes }
   }
 
-  unmarked = file.strip_prefix("\u{feff}") else file
-  proof utf8_lines_join(unmarked)
-  unmarked.lines()
+  content = file.strip_prefix("\u{feff}") else file
+  proof utf8_lines_join(content)
+  content.lines()
 }
 
 pub fn not_utf8(line: Int) -> Mistake { Mistake { line, message: "it isn't UTF-8 text" } }
