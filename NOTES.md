@@ -9,26 +9,22 @@ None.
    inside a smear.
 3. `check` tells me of every overlap and every short turnaround at an antenna, judged in true elapsed
    time, and of none that isn't real.
-4. A civil time beyond the table's expiry is marked provisional, and a time that isn't marked won't
-   change when a later table comes out. The limit is that a table is taken to know whether there's a
+4. A civil time beyond the table's expiry is marked provisional, and a time that isn't marked converts
+   the same when a later table comes out. The limit is that a table is taken to know whether there's a
    leap at the very midnight of its expiry. But a leap second at the end of June or December never
    changes a conversion that an earlier, complete table left unmarked. A later table may still lead to
-   a different plan, and so to another trimmed time, marked or not. A plan has `check`'s warning
-   whenever `check` would give it.
-5. Every contact that I submit is on my sheet once, in my own scale, at the time that I gave. On a
-   plan's sheet, a trimmed contact has that time beneath its new one.
-6. I never get a sheet that looks clear because some of the input couldn't be read.
-7. If I get sheets, every line after a file's header, unless it's blank, is exactly one contact on them.
-8. A contacts file that's cut off in the middle of a line never gives a sheet. A network file that's
+   a different plan, so a plan has `check`'s warning whenever `check` would give it.
+5. If I get sheets, all of the input was read: every line after a contacts file's header, unless it's
+   blank, is exactly one contact on its station's sheet, in that station's scale, at the time that was
+   given. On a plan's sheet, a trimmed contact has that time beneath its new one.
+6. A contacts file that's cut off in the middle of a line never gives a sheet. A network file that's
    cut short, anywhere, never changes a time or a verdict that I'm given.
-9. A plan has no overlap and no short turnaround: `check` accepts its CSV and finds it clear.
-10. A contact never gets time that it didn't ask for, and never loses any to one that comes later in
-    the order of placing.
-11. If I get a plan, every contact with `locked` in its priority or in an ignored column keeps exactly
-    its times.
-12. A schedule with no locked contact gets the same plan as it did before contacts could be locked,
-    unless it's refused for `locked` in an ignored column.
-13. If two locked contacts conflict, there's no plan for any antenna, and the exit code is 2.
+7. A plan has no overlap and no short turnaround: `check` accepts its CSV and finds it clear.
+8. A contact never gets time that it didn't ask for, and never loses any to one that comes later in
+   the order of placing.
+9. If I get a plan, every contact with `locked` in its priority or in an ignored column keeps exactly
+   its times. So if two locked contacts conflict, there's no plan for any antenna, and the exit code
+   is 2.
 
 ## Other rules
 - Antennas are shared. They're declared once for the whole network, and any station may book any.
