@@ -1,12 +1,9 @@
 // These tests run the real main on a simulated machine.
 import server/scenarios { CommandResult, run_command, write_file }
-import ./samples
+import ./samples { header, noted_header, ranked_header }
 
 const sample_sheets: [u8] = embed "../examples/sheets.txt"
 const sample_plan: [u8] = embed "../examples/plan.txt"
-const header = "station,antenna,satellite,start,end\n"
-const noted_header = "station,antenna,satellite,start,end,notes\n"
-const ranked_header = "station,antenna,satellite,start,end,priority\n"
 const spans_lines = "a cell spans lines, and a stray quote may be why"
 
 const cut_short =
@@ -17,7 +14,7 @@ const stray_lock = "'locked' is in a column that's ignored: a lock belongs in th
 const leap_left_open = "the table leaves open whether a leap second comes just before its expiry, "
   + "so it needs an entry for that day, or another expiry"
 
-fn with_tool(scene: fn()) {
+pub fn with_tool(scene: fn()) {
   scenarios.run(main, autostart: false, () => {
     write_file("leaps", samples.published_file)
     write_file("network", samples.network_file)
@@ -25,12 +22,24 @@ fn with_tool(scene: fn()) {
   })
 }
 
-fn passes(arguments: Str) -> CommandResult {
+pub fn passes(arguments: Str) -> CommandResult {
   run_command("--leaps leaps --network network {arguments}")
 }
 
-fn refusal(messages: [Str]) -> CommandResult {
+pub fn refusal(messages: [Str]) -> CommandResult {
   CommandResult { exit_code: 2, stderr: messages.map(message => "passes: {message}\n").join("") }
+}
+
+// The sample network, with only these of its stations, and with the GPS epoch written in TAI.
+fn with_stations(names: [Str], scene: fn()) {
+  lines = samples.network_file.utf8_lossy().lines().filter(line => {
+    not line.starts_with("station") or names.any(name => line.contains(name))
+  })
+
+  with_tool(() => {
+    write_file("network", lines.join("\n").replace("00:00:00 UTC", "00:00:19 TAI") + "\n")
+    scene()
+  })
 }
 
 test "convert prints a line for each time" with scenarios {
@@ -337,176 +346,6 @@ test "every contact is on its own station's sheet once, as it was given" (submis
     }
 
     expect listed.sorted() == expected.sorted()
-  })
-}
-
-// A plain model of `check`, which shares no code with it. Its times are half seconds after
-// 2016-12-31T23:55:00 UTC, so the leap second starts at 600.
-table Site | definition: Str {
-  tokyo    | "civil offset +09:00"
-  mojave   | "atomic epoch 2017-01-01T00:00:00 UTC"
-  perth    | "weeks epoch 1980-01-06T00:00:00 UTC"
-  quito    | "atomic epoch 2017-01-01T00:00:00.5 UTC"
-}
-
-table Dish | turnaround: Int {
-  slow     | 120
-  quick    | 20
-  array    | 0
-}
-
-fn in_seconds(halves: Int) -> Text {
-  "{if halves < 0 { "-" } else { "" }}{halves.abs() / 2}{if halves % 2 != 0 { ".5" } else { "" }}"
-}
-
-fn Site.time_at(self, half: Int) -> Text {
-  second = half / 2
-  decimals = if half % 2 == 1 { ".5" } else { "" }
-  match self {
-    :tokyo if second == 300 => "2017-01-01T08:59:60{decimals}"
-    :tokyo => {
-      clock = (8 * 60 + 55) * 60 + (if second > 300 { second - 1 } else { second })
-      minute = "2017-01-01T0{clock / 3600}:{(clock / 60 % 60).zero_pad(2)}"
-      "{minute}:{(clock % 60).zero_pad(2)}{decimals}"
-    }
-    :mojave => in_seconds(half - 602)
-    :perth if second < 283 => "1929:{604_800 + second - 283}{decimals}"
-    :perth => "1930:{second - 283}{decimals}"
-    :quito => in_seconds(half - 603)
-  }
-}
-
-// Slots are 20 seconds long, so that contacts often tie, touch or leave exactly a turnaround.
-type Slot = Int where 0 <= it <= 20
-data Booking { site: Site, dish: Dish, slot: Slot, more_slots: Slot, is_in_first_file: Bool }
-type Bookings = List<Booking> where it.size <= 10
-data Pass { site: Site, dish: Dish, satellite: Text, start: Int, end: Int }
-
-fn model_trouble(pass: Pass, other: Pass) -> Text? {
-  if pass.satellite == other.satellite or pass.dish != other.dish { return none }
-  var both = 0
-  for half in pass.start..pass.end {
-    if other.start <= half < other.end { both += 1 }
-  }
-
-  if both > 0 { return "overlap of {in_seconds(both)} s with" }
-  (gap, side) = if other.end <= pass.start {
-    (pass.start - other.end, "after")
-  } else {
-    (other.start - pass.end, "before")
-  }
-
-  if gap >= pass.dish.turnaround * 2 { return none }
-  "short turnaround of {in_seconds(gap)} s (needs {pass.dish.turnaround} s) {side}"
-}
-
-// A line for each of the others that conflicts with the pass.
-fn model_troubles(pass: Pass, others: [Pass]) -> List<Text> {
-  others.filter_map(other => {
-    times = "{pass.site.time_at(other.start)} to {pass.site.time_at(other.end)}"
-    model_trouble(pass, other).map(text => "{text} {other.satellite} of {other.site}, {times}")
-  })
-}
-
-// A row, and the lines under it.
-data Item { pass: Pass, status: Text, notes: List<Text> }
-
-fn model_sheet(site: Site, items: [Item]) -> List<Text> {
-  own = items.filter(item => item.pass.site == site)
-  var lines: List<Text> = ["{site}, in scale {site}-time ({site.definition})"]
-  lines.push(
-    if own.is_empty() { "No contacts." } else { "Start End Elapsed Antenna Satellite Status" }
-  )
-  for item in own {
-    Pass { dish, satellite, start, end, .. } = item.pass
-    times = "{site.time_at(start)} {site.time_at(end)} {in_seconds(end - start)} s"
-    lines.push("{times} {dish} {satellite} {item.status}")
-    lines.extend(item.notes)
-  }
-
-  lines + [""]
-}
-
-fn model_output(all: [Pass]) -> List<Text> {
-  in_order = all.sorted_by(pass => (pass.start, Int(pass.dish)))
-  items = in_order.map(pass => {
-    notes = model_troubles(pass, in_order)
-    Item { pass, status: if notes.is_empty() { "ok" } else { "CONFLICT" }, notes }
-  })
-
-  lines = Site.all.flat_map(site => model_sheet(site, items))
-  overlaps = lines.count(line => line.starts_with("overlap")) / 2
-  short = lines.count(line => line.starts_with("short")) / 2
-  totals = [
-    all.size.with_noun("contact", "contacts"),
-    overlaps.with_noun("overlap", "overlaps"),
-    short.with_noun("short turnaround", "short turnarounds"),
-  ]
-
-  lines + ["{totals.join(", ")}."]
-}
-
-fn model_network() -> Text {
-  var text = ""
-  for site in Site.all {
-    text.add("scale {site}-time {site.definition}\nstation {site} scale {site}-time\n")
-  }
-
-  for dish in Dish.all { text.add("antenna {dish} turnaround {dish.turnaround}s\n") }
-  text
-}
-
-fn expect_model_output(bookings: [Booking]) {
-  var files = [copy header, copy header], all = List<Pass>()
-  for index, booking in bookings.sorted_by(booking => not booking.is_in_first_file) {
-    Booking { site, dish, slot, more_slots, is_in_first_file } = booking
-    pass = Pass {
-      site,
-      dish,
-      satellite: "S{index}",
-      start: slot * 40,
-      end: (slot + 1 + more_slots) * 40,
-    }
-
-    row = "{site},{dish},{pass.satellite},{site.time_at(pass.start)},{site.time_at(pass.end)}\n"
-    files[if is_in_first_file { 0 } else { 1 }].add(row)
-    all.push(pass)
-  }
-
-  with_tool(() => {
-    write_file("network", model_network())
-    write_file("a", files[0])
-    write_file("b", files[1])
-    checked = passes("check a b")
-    expect checked.stdout.lines().map(line => line.words().list().join(" ")) == model_output(all)
-    is_clear = all.all(pass => all.all(other => model_trouble(pass, other) is none))
-    expect checked.exit_code == if is_clear { 0 } else { 1 }
-  })
-}
-
-test "check prints what a plain model does" (bookings: Bookings) with scenarios {
-  expect_model_output(bookings)
-}
-
-test "a contact is shown with every one of its conflicts" with scenarios {
-  long = Booking { site: :tokyo, dish: :slow, slot: 2, more_slots: 15, is_in_first_file: true }
-  expect_model_output([
-    long,
-    Booking { ..long, site: :perth, slot: 20, more_slots: 0 },
-    Booking { ..long, site: :mojave, slot: 15, more_slots: 0 },
-    Booking { ..long, slot: 0, more_slots: 0, is_in_first_file: false },
-  ])
-}
-
-// The sample network, with only these of its stations, and with the GPS epoch written in TAI.
-fn with_stations(names: [Str], scene: fn()) {
-  lines = samples.network_file.utf8_lossy().lines().filter(line => {
-    not line.starts_with("station") or names.any(name => line.contains(name))
-  })
-
-  with_tool(() => {
-    write_file("network", lines.join("\n").replace("00:00:00 UTC", "00:00:19 TAI") + "\n")
-    scene()
   })
 }
 
@@ -1091,159 +930,6 @@ test "a new leap second can bring locked contacts into conflict" with scenarios 
       "a:3: AURA is locked, but conflicts with the locked contact at a:2: "
         + "short turnaround of 119 s (needs 120 s) after AQUA of Kiruna, 1861920037 to 1861920337",
     ])
-  })
-}
-
-// A plain model of `plan`, on the times and sheets of the model of `check`. A request's edges are a
-// few half seconds past its slots', so that stretches often tie or nearly do.
-type Nudge = Int where 0 <= it <= 3
-type Rank = Int where 0 <= it <= 4
-const priority_cells: [Str; 5] = ["locked", "1", "9", "99", ""]
-
-data Request { booking: Booking, start_nudge: Nudge, end_nudge: Nudge, rank: Rank }
-type Requests = List<Request> where it.size <= 10
-data Asked { position: Int, pass: Pass, rank: Rank, file: Text }
-
-table Shortest | option: Str   | halves: Int {
-  usual        | ""            | 120
-  any_length   | "--min 0s"    | 0
-  one_slot     | "--min 20s"   | 40
-  fractional   | "--min 19.5s" | 39
-}
-
-// Goes through the request half a second at a time, to find each run of free time.
-fn model_stretches(pass: Pass, placed: [Pass]) -> List<Pass> {
-  var found = List<Pass>(), run_start = pass.start
-  for half in pass.start..=pass.end {
-    piece = Pass { ..pass, start: half, end: half + 1 }
-    if half < pass.end and placed.all(other => is_model_clear(piece, other)) { continue }
-    var start = run_start, end = half
-    if start != pass.start and pass.site.time_at(start).has('.') { start += 1 }
-    if end != pass.end and pass.site.time_at(end).has('.') { end -= 1 }
-    if start < end { found.push(Pass { ..pass, start, end }) }
-    run_start = half + 1
-  }
-
-  found
-}
-
-fn is_model_clear(pass: Pass, other: Pass) -> Bool {
-  needed = pass.dish.turnaround * 2
-  pass.dish != other.dish or pass.end + needed <= other.start or other.end + needed <= pass.start
-}
-
-fn model_placing(pass: Pass, placed: [Pass], shortest: Shortest) -> Item {
-  notes = model_troubles(pass, placed.sorted_by(other => other.start))
-  if notes.is_empty() { return Item { pass, status: "ok", notes } }
-  by_length = model_stretches(pass, placed).sorted_by(part => (part.start - part.end, part.start))
-  if by_length.first() is some(best) and best.end - best.start >= shortest.halves {
-    asked_for = "asked for {pass.site.time_at(pass.start)} to {pass.site.time_at(pass.end)}"
-    return Item { pass: best, status: "TRIMMED", notes: [asked_for] + notes }
-  }
-
-  Item { pass, status: "DROPPED", notes }
-}
-
-// An item for each contact, in input order.
-fn model_plan(all: [Asked], shortest: Shortest) -> List<Item> {
-  var placed = List<Pass>(), items = List<(Int, Item)>()
-  for asked in all.sorted_by(asked => (asked.rank, asked.pass.start, asked.position)) {
-    item = model_placing(asked.pass, placed, shortest)
-    if item.status != "DROPPED" { placed.push(item.pass) }
-    items.push((asked.position, item))
-  }
-
-  items.sorted_by(pair => pair.0).map(pair => pair.1)
-}
-
-fn model_line(pass: Pass, rank: Rank) -> Text {
-  times = "{pass.site.time_at(pass.start)},{pass.site.time_at(pass.end)}"
-  "{pass.site},{pass.dish},{pass.satellite},{times},{priority_cells[rank]}\n"
-}
-
-fn write_model_files(all: [Asked]) {
-  write_file("network", model_network())
-  for file in ["a", "b"] {
-    own = all.filter(asked => asked.file == file)
-    write_file(file, ranked_header + own.map(asked => model_line(asked.pass, asked.rank)).join(""))
-  }
-}
-
-fn model_place(asked: Asked, all: [Asked]) -> Text {
-  "{asked.file}:{2 + all[..asked.position].count(other => other.file == asked.file)}"
-}
-
-// The position of each locked contact that's refused, and the message for it.
-fn model_refusals(all: [Asked]) -> List<(Int, Text)> {
-  locked = all.filter(asked => asked.rank == 0).sorted_by(asked => asked.pass.start)
-  var refusals = List<(Int, Text)>()
-  for index, asked in locked {
-    rivals = locked[..index].filter(other => not is_model_clear(asked.pass, other.pass))
-    rival = rivals.min_by(other => -other.pass.end) else continue
-    message = "{model_place(asked, all)}: {asked.pass.satellite} is locked, but conflicts with the "
-      + "locked contact at {model_place(rival, all)}: {model_troubles(asked.pass, [rival.pass])[0]}"
-    refusals.push((asked.position, message))
-  }
-
-  refusals
-}
-
-// If locked contacts conflict, expects no plan, and lowers those that are refused to priority 1.
-fn unlock_refused(edit all: List<Asked>) {
-  refusals = model_refusals(all)
-  if refusals.is_empty() { return }
-  expected = refusal(refusals.map(pair => pair.1[..]))
-  with_tool(() => {
-    write_model_files(all)
-    expect passes("plan a b") == expected
-  })
-
-  locked = all.filter(asked => asked.rank == 0)
-  for asked in locked {
-    has_conflict = locked.any(other => model_trouble(asked.pass, other.pass) is not none)
-    expect expected.stderr.contains(" {model_place(asked, all)}: ") == has_conflict
-  }
-
-  for (position, _) in refusals { all[position].rank = 1 }
-}
-
-test "plan prints what a plain model does, and check finds its CSV clear" (
-  requests: Requests,
-  shortest: Shortest,
-) with scenarios {
-  var all = List<Asked>()
-  for position, request in requests.sorted_by(request => not request.booking.is_in_first_file) {
-    Booking { site, dish, slot, more_slots, is_in_first_file } = request.booking
-    start = slot * 40 + request.start_nudge
-    end = (slot + 1 + more_slots) * 40 + request.end_nudge
-    pass = Pass { site, dish, satellite: "S{position}", start, end }
-    file = if is_in_first_file { "a" } else { "b" }
-    all.push(Asked { position, pass, rank: request.rank, file })
-  }
-
-  unlock_refused(edit all)
-  items = model_plan(all, shortest)
-  counts = ["ok", "TRIMMED", "DROPPED"].map(status => items.count(item => item.status == status))
-  summary = "{all.size.with_noun("contact", "contacts")}, "
-    + "{counts[0]} kept, {counts[1]} trimmed, {counts[2]} dropped."
-  exit_code: u8 = if counts[0] == all.size { 0 } else { 1 }
-  in_order = items.sorted_by(item => (item.pass.start, Int(item.pass.dish)))
-  var stdout = copy ranked_header
-  for position, item in items {
-    if item.status != "DROPPED" { stdout.add(model_line(item.pass, all[position].rank)) }
-  }
-
-  with_tool(() => {
-    write_model_files(all)
-    planned = passes("plan a b {shortest.option}")
-    expect planned.stdout.lines().map(line => line.words().list().join(" "))
-      == Site.all.flat_map(site => model_sheet(site, in_order)) + [summary]
-    expect planned.exit_code == exit_code
-    expect passes("plan a b --csv {shortest.option}")
-      == CommandResult { exit_code, stdout, stderr: "{summary}\n" }
-
-    write_file("planned", stdout)
-    expect passes("check planned").exit_code == 0
   })
 }
 

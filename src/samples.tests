@@ -7,6 +7,10 @@ pub const published_file: [u8] = embed "../examples/leap-seconds.list"
 pub const network_file: [u8] = embed "../examples/network.txt"
 pub const contacts_file: [u8] = embed "../examples/contacts.csv"
 
+pub const header = "station,antenna,satellite,start,end\n"
+pub const noted_header = "station,antenna,satellite,start,end,notes\n"
+pub const ranked_header = "station,antenna,satellite,start,end,priority\n"
+
 // Its last leap second ends 2016, and it expires on 2026-06-28.
 pub fn published_leaps() -> LeapTable { leap_file.parse(published_file.utf8_lossy()) }
 
