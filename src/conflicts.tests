@@ -32,11 +32,13 @@ test "a repeated contact overlaps itself, unless it's at another antenna" {
 }
 
 type Small = Int where 0 <= it <= 20
-data Booking { start: Small, extra: Small, is_north: Bool }
+data Span { start: Small, extra: Small, is_north: Bool }
 
-test "each pair is reported once, as a walk over every tick finds it" (bookings: List<Booking>) {
-  contacts =
-    bookings.map(b => contact(b.start, b.start + 1 + b.extra, if b.is_north { 0 } else { 1 }))
+test "each pair is reported once, as a walk over every tick finds it" (spans: List<Span>) {
+  contacts = spans.map(span => {
+    contact(span.start, span.start + 1 + span.extra, if span.is_north { 0 } else { 1 })
+  })
+
   var expected = List<Trouble>()
   for j, b in contacts {
     for a in contacts[..j] {

@@ -1,4 +1,4 @@
-// Inputs that the tests of several modules share.
+// Inputs and helpers that the tests of several modules share.
 import ./leap_file
 import ./leaps { Entry, LeapTable }
 import ./network { Network }
@@ -22,3 +22,8 @@ pub fn leaps_with_removal() -> LeapTable {
 }
 
 pub fn sample_network() -> Network { network.parse(network_file, published_leaps()) }
+
+// The lines of some output, with no indents and with each run of spaces as one.
+pub fn without_spacing(output: Str) -> List<Text> {
+  output.lines().map(line => line.words().list().join(" "))
+}

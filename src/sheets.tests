@@ -1,4 +1,4 @@
-import ./samples { published_leaps, sample_network }
+import ./samples { published_leaps, sample_network, without_spacing }
 
 // The lines that are printed for these contacts, with each run of spaces as one.
 fn sheets_for(rows: [Str]) -> List<Text> {
@@ -8,7 +8,7 @@ fn sheets_for(rows: [Str]) -> List<Text> {
   schedule = Schedule.of(contacts.parse(text, definitions, leaps))
   var output = List<u8>()
   Report { schedule, definitions, leaps }.write(bytes => output.extend(bytes))
-  output.utf8_lossy().lines().map(line => line.words().list().join(" "))
+  without_spacing(output.utf8_lossy())
 }
 
 test "a station with no contacts still has a sheet" {

@@ -1,10 +1,13 @@
 // Compares `check` with a plain model.
-import server/scenarios { write_file }
+import server/scenarios
 import ../main { passes, with_tool }
-import ../samples { header }
+import ../samples { without_spacing }
 import ./model {
-  Booking, Bookings, Item, Pass, Site, model_network, model_sheet, model_trouble, model_troubles,
+  Item, Pass, Request, Site, SlotRun, model_input, model_sheet, model_trouble, model_troubles,
+  write_model_files,
 }
+
+type SlotRuns = List<SlotRun> where it.size <= 10
 
 fn model_output(all: [Pass]) -> List<Text> {
   in_order = all.sorted_by(pass => (pass.start, Int(pass.dish)))
@@ -25,44 +28,28 @@ fn model_output(all: [Pass]) -> List<Text> {
   lines + ["{totals.join(", ")}."]
 }
 
-fn expect_model_output(bookings: [Booking]) {
-  var files = [copy header, copy header], all = List<Pass>()
-  for index, booking in bookings.sorted_by(booking => not booking.is_in_first_file) {
-    Booking { site, dish, slot, more_slots, is_in_first_file } = booking
-    pass = Pass {
-      site,
-      dish,
-      satellite: "S{index}",
-      start: slot * 40,
-      end: (slot + 1 + more_slots) * 40,
-    }
-
-    row = "{site},{dish},{pass.satellite},{site.time_at(pass.start)},{site.time_at(pass.end)}\n"
-    files[if is_in_first_file { 0 } else { 1 }].add(row)
-    all.push(pass)
-  }
-
+fn expect_model_output(runs: [SlotRun]) {
+  input = model_input(runs.map(run => Request { run }))
+  all = input.map(asked => asked.pass)
   with_tool(() => {
-    write_file("network", model_network())
-    write_file("a", files[0])
-    write_file("b", files[1])
+    write_model_files(input, has_priorities: false)
     checked = passes("check a b")
-    expect checked.stdout.lines().map(line => line.words().list().join(" ")) == model_output(all)
+    expect without_spacing(checked.stdout) == model_output(all)
     is_clear = all.all(pass => all.all(other => model_trouble(pass, other) is none))
     expect checked.exit_code == if is_clear { 0 } else { 1 }
   })
 }
 
-test "check prints what a plain model does" (bookings: Bookings) with scenarios {
-  expect_model_output(bookings)
+test "check prints what a plain model does" (runs: SlotRuns) with scenarios {
+  expect_model_output(runs)
 }
 
 test "a contact is shown with every one of its conflicts" with scenarios {
-  long = Booking { site: :tokyo, dish: :slow, slot: 2, more_slots: 15, is_in_first_file: true }
+  long = SlotRun { site: :tokyo, dish: :slow, slot: 2, more_slots: 15, file: :a }
   expect_model_output([
     long,
-    Booking { ..long, site: :perth, slot: 20, more_slots: 0 },
-    Booking { ..long, site: :mojave, slot: 15, more_slots: 0 },
-    Booking { ..long, slot: 0, more_slots: 0, is_in_first_file: false },
+    SlotRun { ..long, site: :perth, slot: 20, more_slots: 0 },
+    SlotRun { ..long, site: :mojave, slot: 15, more_slots: 0 },
+    SlotRun { ..long, slot: 0, more_slots: 0, file: :b },
   ])
 }

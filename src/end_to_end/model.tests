@@ -1,5 +1,7 @@
 // What the plain models of `check` and `plan` have in common. They share no code with the program.
 // Their times are half seconds after 2016-12-31T23:55:00 UTC, so the leap second starts at 600.
+import server/scenarios { write_file }
+import ../samples { header, ranked_header }
 
 pub table Site | definition: Str {
   tokyo        | "civil offset +09:00"
@@ -35,11 +37,75 @@ pub fn Site.time_at(self, half: Int) -> Text {
   }
 }
 
+// These are in the order of placing.
+pub table Urgency | cell: Str {
+  locked          | "locked"
+  highest         | "1"
+  high            | "9"
+  lowest          | "99"
+  unstated        | ""
+}
+
+pub type FileName = a | b
+
 // Slots are 20 seconds long, so that contacts often tie, touch or leave exactly a turnaround.
 pub type Slot = Int where 0 <= it <= 20
-pub data Booking { site: Site, dish: Dish, slot: Slot, more_slots: Slot, is_in_first_file: Bool }
-pub type Bookings = List<Booking> where it.size <= 10
+pub data SlotRun { site: Site, dish: Dish, slot: Slot, more_slots: Slot, file: FileName }
+
+// A request's edges may be a few half seconds past its slots', so that stretches nearly tie too.
+pub type Nudge = Int where 0 <= it <= 3
+
+pub data Request {
+  run: SlotRun,
+  start_nudge: Nudge = 0,
+  end_nudge: Nudge = 0,
+  urgency: Urgency = :unstated,
+}
+
 pub data Pass { site: Site, dish: Dish, satellite: Text, start: Int, end: Int }
+
+// A row of the input. `position` counts through both files.
+pub data Asked { position: Int, pass: Pass, urgency: Urgency, file: FileName }
+
+pub fn model_input(requests: [Request]) -> List<Asked> {
+  var all = List<Asked>()
+  for position, request in requests.sorted_by(request => Int(request.run.file)) {
+    SlotRun { site, dish, slot, more_slots, file } = request.run
+    start = slot * 40 + request.start_nudge
+    end = (slot + 1 + more_slots) * 40 + request.end_nudge
+    pass = Pass { site, dish, satellite: "S{position}", start, end }
+    all.push(Asked { position, pass, urgency: request.urgency, file })
+  }
+
+  all
+}
+
+// The line has no priority cell if `urgency` is none.
+pub fn model_line(pass: Pass, urgency: Urgency?) -> Text {
+  times = "{pass.site.time_at(pass.start)},{pass.site.time_at(pass.end)}"
+  priority = if urgency is some(given) { ",{given.cell}" } else { "" }
+  "{pass.site},{pass.dish},{pass.satellite},{times}{priority}\n"
+}
+
+fn model_network() -> Text {
+  var text = ""
+  for site in Site.all {
+    text.add("scale {site}-time {site.definition}\nstation {site} scale {site}-time\n")
+  }
+
+  for dish in Dish.all { text.add("antenna {dish} turnaround {dish.turnaround}s\n") }
+  text
+}
+
+pub fn write_model_files(all: [Asked], has_priorities: Bool) {
+  write_file("network", model_network())
+  for file in FileName.all {
+    own = all.filter(asked => asked.file == file)
+    lines =
+      own.map(asked => model_line(asked.pass, if has_priorities { asked.urgency } else { none }))
+    write_file(file.name, (if has_priorities { ranked_header } else { header }) + lines.join(""))
+  }
+}
 
 pub fn model_trouble(pass: Pass, other: Pass) -> Text? {
   if pass.satellite == other.satellite or pass.dish != other.dish { return none }
@@ -84,14 +150,4 @@ pub fn model_sheet(site: Site, items: [Item]) -> List<Text> {
   }
 
   lines + [""]
-}
-
-pub fn model_network() -> Text {
-  var text = ""
-  for site in Site.all {
-    text.add("scale {site}-time {site.definition}\nstation {site} scale {site}-time\n")
-  }
-
-  for dish in Dish.all { text.add("antenna {dish} turnaround {dish.turnaround}s\n") }
-  text
 }

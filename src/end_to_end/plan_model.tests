@@ -1,20 +1,13 @@
 // Compares `plan` with a plain model.
 import server/scenarios { CommandResult, write_file }
 import ../main { passes, refusal, with_tool }
-import ../samples { ranked_header }
+import ../samples { ranked_header, without_spacing }
 import ./model {
-  Booking, Item, Pass, Site, model_network, model_sheet, model_trouble, model_troubles,
+  Asked, Item, Pass, Request, Site, model_input, model_line, model_sheet, model_trouble,
+  model_troubles, write_model_files,
 }
 
-// A request's edges are a few half seconds past its slots', so that stretches often tie or nearly
-// do.
-type Nudge = Int where 0 <= it <= 3
-type Rank = Int where 0 <= it <= 4
-const priority_cells: [Str; 5] = ["locked", "1", "9", "99", ""]
-
-data Request { booking: Booking, start_nudge: Nudge, end_nudge: Nudge, rank: Rank }
 type Requests = List<Request> where it.size <= 10
-data Asked { position: Int, pass: Pass, rank: Rank, file: Text }
 
 table Shortest | option: Str   | halves: Int {
   usual        | ""            | 120
@@ -59,7 +52,7 @@ fn model_placing(pass: Pass, placed: [Pass], shortest: Shortest) -> Item {
 // An item for each contact, in input order.
 fn model_plan(all: [Asked], shortest: Shortest) -> List<Item> {
   var placed = List<Pass>(), items = List<(Int, Item)>()
-  for asked in all.sorted_by(asked => (asked.rank, asked.pass.start, asked.position)) {
+  for asked in all.sorted_by(asked => (Int(asked.urgency), asked.pass.start, asked.position)) {
     item = model_placing(asked.pass, placed, shortest)
     if item.status != "DROPPED" { placed.push(item.pass) }
     items.push((asked.position, item))
@@ -68,26 +61,13 @@ fn model_plan(all: [Asked], shortest: Shortest) -> List<Item> {
   items.sorted_by(pair => pair.0).map(pair => pair.1)
 }
 
-fn model_line(pass: Pass, rank: Rank) -> Text {
-  times = "{pass.site.time_at(pass.start)},{pass.site.time_at(pass.end)}"
-  "{pass.site},{pass.dish},{pass.satellite},{times},{priority_cells[rank]}\n"
-}
-
-fn write_model_files(all: [Asked]) {
-  write_file("network", model_network())
-  for file in ["a", "b"] {
-    own = all.filter(asked => asked.file == file)
-    write_file(file, ranked_header + own.map(asked => model_line(asked.pass, asked.rank)).join(""))
-  }
-}
-
 fn model_place(asked: Asked, all: [Asked]) -> Text {
   "{asked.file}:{2 + all[..asked.position].count(other => other.file == asked.file)}"
 }
 
 // The position of each locked contact that's refused, and the message for it.
 fn model_refusals(all: [Asked]) -> List<(Int, Text)> {
-  locked = all.filter(asked => asked.rank == 0).sorted_by(asked => asked.pass.start)
+  locked = all.filter(asked => asked.urgency is :locked).sorted_by(asked => asked.pass.start)
   var refusals = List<(Int, Text)>()
   for index, asked in locked {
     rivals = locked[..index].filter(other => not is_model_clear(asked.pass, other.pass))
@@ -106,33 +86,24 @@ fn unlock_refused(edit all: List<Asked>) {
   if refusals.is_empty() { return }
   expected = refusal(refusals.map(pair => pair.1[..]))
   with_tool(() => {
-    write_model_files(all)
+    write_model_files(all, has_priorities: true)
     expect passes("plan a b") == expected
   })
 
-  locked = all.filter(asked => asked.rank == 0)
+  locked = all.filter(asked => asked.urgency is :locked)
   for asked in locked {
     has_conflict = locked.any(other => model_trouble(asked.pass, other.pass) is not none)
     expect expected.stderr.contains(" {model_place(asked, all)}: ") == has_conflict
   }
 
-  for (position, _) in refusals { all[position].rank = 1 }
+  for (position, _) in refusals { all[position].urgency = :highest }
 }
 
 test "plan prints what a plain model does, and check finds its CSV clear" (
   requests: Requests,
   shortest: Shortest,
 ) with scenarios {
-  var all = List<Asked>()
-  for position, request in requests.sorted_by(request => not request.booking.is_in_first_file) {
-    Booking { site, dish, slot, more_slots, is_in_first_file } = request.booking
-    start = slot * 40 + request.start_nudge
-    end = (slot + 1 + more_slots) * 40 + request.end_nudge
-    pass = Pass { site, dish, satellite: "S{position}", start, end }
-    file = if is_in_first_file { "a" } else { "b" }
-    all.push(Asked { position, pass, rank: request.rank, file })
-  }
-
+  var all = model_input(requests)
   unlock_refused(edit all)
   items = model_plan(all, shortest)
   counts = ["ok", "TRIMMED", "DROPPED"].map(status => items.count(item => item.status == status))
@@ -142,13 +113,13 @@ test "plan prints what a plain model does, and check finds its CSV clear" (
   in_order = items.sorted_by(item => (item.pass.start, Int(item.pass.dish)))
   var stdout = copy ranked_header
   for position, item in items {
-    if item.status != "DROPPED" { stdout.add(model_line(item.pass, all[position].rank)) }
+    if item.status != "DROPPED" { stdout.add(model_line(item.pass, all[position].urgency)) }
   }
 
   with_tool(() => {
-    write_model_files(all)
+    write_model_files(all, has_priorities: true)
     planned = passes("plan a b {shortest.option}")
-    expect planned.stdout.lines().map(line => line.words().list().join(" "))
+    expect without_spacing(planned.stdout)
       == Site.all.flat_map(site => model_sheet(site, in_order)) + [summary]
     expect planned.exit_code == exit_code
     expect passes("plan a b --csv {shortest.option}")
