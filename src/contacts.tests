@@ -1,7 +1,6 @@
-import ./samples { published_leaps, sample_network }
+import ./messages
+import ./samples { header, published_leaps, sample_network }
 import ./timeline { ticks_per_second }
-
-const header = "station,antenna,satellite,start,end\n"
 
 fn complaints(text: [u8], priorities: Priorities = :ignored) -> List<Text> {
   leaps = published_leaps()
@@ -73,14 +72,13 @@ test "a file needs its header, but may have no rows" {
 }
 
 test "two columns can't have the same name, but may both have none" {
-  expect complaints("station,antenna,satellite,start,end,End\n")
-    == ["in:1: two columns have the same name"]
-  expect complaints("station,antenna,satellite,start,end,, \n") == []
+  expect complaints("{header.trim()},End\n") == ["in:1: two columns have the same name"]
+  expect complaints("{header.trim()},, \n") == []
 }
 
 test "broken CSV in a column that's ignored can't swallow the rows after it" {
   row = "Canberra,North,AQUA,1930:0,1930:9"
-  noted = "station,antenna,satellite,start,end,note"
+  noted = "{header.trim()},note"
   expect complaints("{noted}\n{row},\"late\n{row},\n") == ["in:2: a quote isn't closed"]
   expect complaints("{noted}\r{row},\r\n") == ["in:1: a CR isn't followed by an LF"]
 }
@@ -97,10 +95,8 @@ test "a cell that spans lines is reported where its row begins, whatever else it
     "Canberra,North,\"AQUA\n\",1930:0,1930:1,\n",
   )
 
-  expect complaints("{header.trim()},note\nPerth,North,AQUA,0,1,\n\n{rows}") == [
-    "in:2: the network has no station 'Perth'",
-    "in:4: a cell spans lines, and a stray quote may be why",
-  ]
+  expect complaints("{header.trim()},note\nPerth,North,AQUA,0,1,\n\n{rows}")
+    == ["in:2: the network has no station 'Perth'", "in:4: {messages.spans_lines}"]
 }
 
 test "a header's cell can't span lines either" {
@@ -110,7 +106,7 @@ test "a header's cell can't span lines either" {
     "station,antenna,satellite,start,\"\nCanberra,North,AQUA,1:0,\"\n",
   )
 
-  expect complaints(text) == ["in:1: a cell spans lines, and a stray quote may be why"]
+  expect complaints(text) == ["in:1: {messages.spans_lines}"]
 }
 
 test "a row may be longer than the CSV reader's usual limit of 1 MiB" {
@@ -119,13 +115,13 @@ test "a row may be longer than the CSV reader's usual limit of 1 MiB" {
 }
 
 test "a file that's cut short has its whole lines' mistakes reported too" {
-  cut = "the file may have been cut short: a whole one needs a line break (LF or CRLF) at its end"
   expect complaints("{header}Perth,North,AQUA,0,1\nCanberra,No")
-    == ["in:2: the network has no station 'Perth'", "in:3: {cut}"]
+    == ["in:2: the network has no station 'Perth'", "in:3: {messages.cut_short}"]
   expect complaints("{header}Canberra,North\n\n ")
-    == ["in:2: a row has a different number of cells than the header", "in:4: {cut}"]
-  expect complaints("\n{header.trim()}") == ["in:2: {cut}"]
-  expect complaints(each("", "{header.trim()}\rCanberra,North,AQUA,1:0,1:9\r")) == ["in:1: {cut}"]
+    == ["in:2: a row has a different number of cells than the header", "in:4: {messages.cut_short}"]
+  expect complaints("\n{header.trim()}") == ["in:2: {messages.cut_short}"]
+  expect complaints(each("", "{header.trim()}\rCanberra,North,AQUA,1:0,1:9\r"))
+    == ["in:1: {messages.cut_short}"]
 }
 
 test "a file has to be UTF-8" {
@@ -136,8 +132,7 @@ test "a file has to be UTF-8" {
 test "a quote that's left open is judged by all the later lines, even if they aren't UTF-8" {
   opened = concat([header, "Canberra,North,\"A,1:0,1:9\n", [0xb0], "\n"])
   expect complaints(opened) == ["in:2: a quote isn't closed"]
-  expect complaints(concat([opened, "\"\n"]))
-    == ["in:2: a cell spans lines, and a stray quote may be why"]
+  expect complaints(concat([opened, "\"\n"])) == ["in:2: {messages.spans_lines}"]
 }
 
 type Row = good | blank | bad | broken | spoiled
@@ -164,7 +159,7 @@ test "bad rows are reported up to the first line that's broken or isn't UTF-8" (
 
   if is_cut_short {
     file.push(0xc5)
-    expected.push(cut_short(file).describe("in"))
+    expected.push("in:{rows.size + 2}: {messages.cut_short}")
   }
 
   expect complaints(file) == expected

@@ -1,18 +1,10 @@
 // These tests run the real main on a simulated machine.
 import server/scenarios { CommandResult, run_command, write_file }
+import ./messages { cut_short, leap_left_open, provisional_warning, spans_lines, stray_lock }
 import ./samples { header, noted_header, ranked_header }
 
 const sample_sheets: [u8] = embed "../examples/sheets.txt"
 const sample_plan: [u8] = embed "../examples/plan.txt"
-const spans_lines = "a cell spans lines, and a stray quote may be why"
-
-const cut_short =
-  "the file may have been cut short: a whole one needs a line break (LF or CRLF) at its end"
-
-const stray_lock = "'locked' is in a column that's ignored: a lock belongs in the 'priority' column"
-
-const leap_left_open = "the table leaves open whether a leap second comes just before its expiry, "
-  + "so it needs an entry for that day, or another expiry"
 
 pub fn with_tool(scene: fn()) {
   scenarios.run(main, autostart: false, () => {
@@ -589,9 +581,7 @@ test "--csv prints the planned contacts in input order, and the summary apart" w
     Goldstone,North,SMOS,2161297058,2161297500,
 
     """
-  stderr = "4 contacts, 1 kept, 2 trimmed, 1 dropped.\n"
-    + "Some contacts are provisional, since the leap table's expiry is 2026-06-28. "
-    + "A new leap second could change what they conflict with.\n"
+  stderr = "4 contacts, 1 kept, 2 trimmed, 1 dropped.\n{provisional_warning}\n"
   with_tool(() => {
     write_file("a", first)
     write_file("b", second)
@@ -750,9 +740,7 @@ test "a locked contact's times are marked provisional like any others" with scen
     Kiruna,South,AURA,2026-06-27T23:45:00,2026-06-27T23:53:30,
 
     """
-  stderr = "3 contacts, 3 kept, 0 trimmed, 0 dropped.\n"
-    + "Some contacts are provisional, since the leap table's expiry is 2026-06-28. "
-    + "A new leap second could change what they conflict with.\n"
+  stderr = "3 contacts, 3 kept, 0 trimmed, 0 dropped.\n{provisional_warning}\n"
   with_tool(() => {
     write_file("a", input)
     expect passes("plan a --csv") == CommandResult { stdout, stderr }

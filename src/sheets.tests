@@ -1,10 +1,10 @@
-import ./samples { published_leaps, sample_network, without_spacing }
+import ./samples { header, published_leaps, sample_network, without_spacing }
 
 // The lines that are printed for these contacts, with each run of spaces as one.
 fn sheets_for(rows: [Str]) -> List<Text> {
   leaps = published_leaps()
   definitions = sample_network()
-  text = "station,antenna,satellite,start,end\n{rows.join("\n")}\n"
+  text = "{header}{rows.join("\n")}\n"
   schedule = Schedule.of(contacts.parse(text, definitions, leaps))
   var output = List<u8>()
   Report { schedule, definitions, leaps }.write(bytes => output.extend(bytes))
