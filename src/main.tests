@@ -1,7 +1,7 @@
 // These tests run the real main on a simulated machine.
 import server/scenarios { CommandResult, run_command, write_file }
-import ./messages { cut_short, leap_left_open, provisional_warning, spans_lines, stray_lock }
-import ./samples { header, noted_header, ranked_header }
+import ./messages { provisional_warning, stray_lock }
+import ./samples { header, ranked_header }
 
 const sample_sheets: [u8] = embed "../examples/sheets.txt"
 const sample_plan: [u8] = embed "../examples/plan.txt"
@@ -23,7 +23,7 @@ pub fn refusal(messages: [Str]) -> CommandResult {
 }
 
 // The sample network, with only these of its stations, and with the GPS epoch written in TAI.
-fn with_stations(names: [Str], scene: fn()) {
+pub fn with_stations(names: [Str], scene: fn()) {
   lines = samples.network_file.utf8_lossy().lines().filter(line => {
     not line.starts_with("station") or names.any(name => line.contains(name))
   })
@@ -59,56 +59,6 @@ test "convert prints nothing unless it can convert every time" with scenarios {
   })
 }
 
-test "a mistake in the definitions is reported with its file and line" with scenarios {
-  with_tool(() => {
-    write_file("network", "\u{feff}scale utc civil\nstation A scale gps\n")
-    expect passes("convert --from utc --to utc 0")
-      == refusal(["network:2: no scale 'gps' is defined above this line"])
-    write_file("leaps", "#@ 3991593600")
-    expect passes("convert --from utc --to utc 0") == refusal(["leaps: the table has no entries"])
-    expect run_command("--leaps x --network network convert --from utc --to utc 0")
-      == refusal(["x: no such file or folder"])
-  })
-}
-
-test "a published table that's cut short can't make a schedule look clear" with scenarios {
-  with_tool(() => {
-    rows = "Kiruna,North,AQUA,2020-01-01T00:00:00,2020-01-01T00:10:00\n"
-      + "Canberra,North,TERRA,2086:259937,2086:260000\n"
-    write_file("contacts", header + rows)
-    expect passes("check contacts").stdout.ends_with(" 1 short turnaround.\n")
-
-    write_file("leaps", samples.published_file.utf8_lossy().cut_text("3692217600").0)
-    expect passes("check contacts") == refusal([
-      "leaps: the table is cut short: it has a #$ line, as a published one does, but no #h line",
-    ])
-  })
-}
-
-test "a table can't expire at a midnight whose leap second it may have missed" with scenarios {
-  convert = "convert --from cloud --to gps 2016-12-31T23:59:59"
-  with_stations([], () => {
-    write_file("leaps", "#@ 3692217600\n3644697600 36\n")
-    expect passes(convert) == refusal(["leaps:1: {leap_left_open}"])
-
-    write_file("leaps", "#@ 3692217600\n3644697600 36\n3692217600 37\n")
-    expect passes(convert) == CommandResult { stdout: "1930:16.499988425+25/27ns\n" }
-
-    write_file("leaps", "3644697600 36\n3692217600 37\n#@ 3707856000\n")
-    expect passes("convert --from cloud --to gps 2017-03-01T00:00:00")
-      == refusal(["leaps:3: {leap_left_open}"])
-  })
-}
-
-test "a turnaround isn't cut short to let a gap pass" with scenarios {
-  with_tool(() => {
-    write_file("network", samples.network_file.utf8_lossy().replace("90s", "90.0000000005s"))
-    write_file("contacts", "{header}Canberra,South,A,1:0,1:10\nCanberra,South,B,1:100,1:110\n")
-    expect passes("check contacts")
-      == refusal(["network:14: '90.0000000005s' has a part that's finer than a nanosecond"])
-  })
-}
-
 test "check prints the sample's sheets, and exits with 1 for its conflicts" with scenarios {
   with_tool(() => {
     write_file("contacts", samples.contacts_file)
@@ -125,179 +75,6 @@ test "files that are each clear may conflict with one another" with scenarios {
     both = passes("check a b")
     expect both.exit_code == 1
     expect both.stdout.ends_with("\n2 contacts, 1 overlap, 0 short turnarounds.\n")
-  })
-}
-
-test "no sheet is printed if any input is bad, and every file's mistakes are" with scenarios {
-  with_tool(() => {
-    write_file("good", samples.contacts_file)
-    write_file("bad", "{header}Kiruna,North,AQUA,2017-12-31T23:50:00,2017-12-31T23:59:60\n")
-    expect passes("check missing good bad") == refusal([
-      "missing: no such file or folder",
-      "bad:2: '2017-12-31T23:59:60' is a sixty-first second, but the leap table inserts none there",
-    ])
-  })
-}
-
-test "each bad row is reported, and one is enough to stop the sheets" with scenarios {
-  count = each(1, 3)
-  with_tool(() => {
-    write_file(
-      "in",
-      header + "Perth,North,AQUA,0,1\n".repeat(count) + "Canberra,North,AQUA,1:0,1:9\n",
-    )
-    messages =
-      List.filled_by(count, i => "passes: in:{i + 2}: the network has no station 'Perth'\n")
-    expect passes("check in") == CommandResult { exit_code: 2, stderr: messages.join("") }
-  })
-}
-
-test "a byte that isn't UTF-8 is reported at its line, after the bad rows before it"
-    with scenarios {
-  rows = "Canberra,East,A,1930:0,1930:9,\nCanberra,North,B,1930:200,1930:900,elevation 5"
-  command = each("check", "plan")
-  with_tool(() => {
-    write_file("a", concat([noted_header, rows, [0xb0], "\n"]))
-    expect passes("{command} a")
-      == refusal(["a:2: the network has no antenna 'East'", "a:3: it isn't UTF-8 text"])
-  })
-}
-
-// Windows-1252, a character that stops early, one that's too long, a surrogate, and UTF-16's mark.
-const bad_bytes: List<List<u8>> = [
-  [0xb0],
-  [0xe2, 0x82],
-  [0xc0, 0xaf],
-  [0xed, 0xa0, 0x80],
-  [0xff, 0xfe],
-]
-
-table Input | good: Str {
-  leaps     | "\u{feff}# på is\r\n\n#@ 3991593600\n2272060800 10\n"
-  network   | "\u{feff}scale u civil # på is\r\n\nstation A scale u\n"
-  contacts  | "\u{feff}\nstation,antenna,satellite,start,end,\r\n\nCanberra,North,Å,1:0,1:9,\"a, b\"\n"
-}
-
-test "the first line that isn't UTF-8 is named, wherever it is in any file" with scenarios {
-  input = each(Input.all)
-  bad = each(bad_bytes)
-  good = input.good.bytes
-  with_tool(() => {
-    write_file("contacts", header)
-    for at in 0..good.size {
-      write_file(input.name, concat([good[..at], bad, good[at..], bad, "\n"]))
-      line = 1 + good[..at].count(byte => byte == '\n')
-      expect passes("check contacts") == refusal(["{input}:{line}: it isn't UTF-8 text"])
-    }
-  })
-}
-
-test "ditto marks can't hide a contact" with scenarios {
-  rows = "Kiruna,North,AQUA,2020-03-01T10:00:00,2020-03-01T10:10:00,routine\n"
-    + "Kiruna,North,AURA,2020-03-01T11:00:00,2020-03-01T11:10:00,\"\n"
-    + "Kiruna,North,TERRA,2020-03-01T11:05:00,2020-03-01T11:15:00,\"\n"
-  with_tool(() => {
-    write_file("a", noted_header + rows)
-    expect passes("check a") == refusal(["a:3: {spans_lines}"])
-
-    // Written as CSV has it, they're notes like any other.
-    write_file("a", (noted_header + rows + "\n").replace("\"", `""""`).replace("\n", "\r\n"))
-    checked = passes("check a")
-    expect checked.exit_code == 1
-    expect checked.stdout.ends_with("\n3 contacts, 1 overlap, 0 short turnarounds.\n")
-  })
-}
-
-test "a contact that's cut short can't hide an overlap" with scenarios {
-  whole = "{header}Kiruna,North,AQUA,2017-01-01T00:04:59,2017-01-01T00:15:00\n"
-    + "Canberra,North,TERRA,1930:17,1930:617\n"
-  with_tool(() => {
-    write_file("a", whole)
-    expect passes("check a").stdout.ends_with("\n2 contacts, 1 overlap, 0 short turnarounds.\n")
-
-    write_file("a", whole.trim_suffix("7\n"))
-    expect passes("check a") == refusal(["a:3: {cut_short}"])
-  })
-}
-
-test "a file that stops in a note or its header is reported, and so are the others" with scenarios {
-  with_tool(() => {
-    write_file("a", "{noted_header}Kiruna,North,TERRA,2020-03-01T11:05:00,2020-03-01T11:15:00,rout")
-    write_file("b", header.trim())
-    write_file("c", "{header}Kiruna,West,AURA,2020-03-01T11:00:00,2020-03-01T11:10:00\n")
-    expect passes("check a b c")
-      == refusal(["a:2: {cut_short}", "b:1: {cut_short}", "c:2: the network has no antenna 'West'"])
-  })
-}
-
-test "a contacts file gives sheets just when it's cut at the end of a line" with scenarios {
-  whole = "\u{feff}{noted_header}Canberra,North,A,1:0,1:617,\"på is, låg\"\r\n\r\n"
-    + "Canberra,North,B,1:9,1:99,\n"
-  arrived = whole.bytes[..each(0..=whole.size)]
-  with_tool(() => {
-    write_file("a", arrived)
-    if arrived.ends_with("\n") {
-      rows = arrived.split('\n').filter(line => line.starts_with("Canberra"))
-      expect passes("check a").stdout.contains("\n{rows.size.with_noun("contact", "contacts")}, ")
-    } else {
-      expect passes("check a") == refusal(["a:{arrived.split('\n').count()}: {cut_short}"])
-    }
-  })
-}
-
-test "a network file that's cut short can't hide a short turnaround" with scenarios {
-  whole = "scale gps weeks epoch 1980-01-06T00:00:19 TAI\nstation Canberra scale gps\n"
-    + "antenna North turnaround 2m30s\n"
-  with_tool(() => {
-    write_file(
-      "a",
-      "{header}Canberra,North,A,1930:100,1930:900\nCanberra,North,B,1930:1030,1930:1500\n",
-    )
-    write_file("network", whole)
-    expect passes("check a").stdout.ends_with("\n2 contacts, 0 overlaps, 1 short turnaround.\n")
-
-    write_file("network", whole.trim_suffix("30s\n"))
-    expect passes("check a") == refusal(["network:3: {cut_short}"])
-  })
-}
-
-// Most of these lines would still be valid, but mean something else, if they stopped early.
-const fragile_network = "\u{feff}scale j civil\nscale jst civil offset +09:00\r\n"
-  + "scale fog smeared before 1h after 1h60m # på is\n\n"
-  + "station Tokyo scale jst\nantenna North turnaround 2m30s\nantenna South turnaround 1s\n"
-
-test "a network file that's cut anywhere is refused, or gives the same answers" with scenarios {
-  rows = "Tokyo,North,A,2017-01-01T09:00:00,2017-01-01T09:10:00\n"
-    + "Tokyo,North,B,2017-01-01T09:12:10,2017-01-01T09:20:00\n"
-  command = each("check a", "plan a", "convert --from jst --to fog 2017-01-01T09:00:00")
-  with_tool(() => {
-    write_file("a", header + rows)
-    write_file("network", fragile_network)
-    whole = passes(command)
-    expect whole.exit_code < 2
-    for size in 0..fragile_network.size {
-      arrived = fragile_network.bytes[..size]
-      write_file("network", arrived)
-      answer = passes(command)
-      if not arrived.ends_with("\n") {
-        expect answer == refusal(["network:{arrived.split('\n').count()}: {cut_short}"])
-      } else if answer != whole {
-        expect answer.exit_code == 2 and answer.stdout == ""
-        expect answer.stderr.contains("the network has no ")
-      }
-    }
-  })
-}
-
-test "the leap table needs no line break at its end, but the network file does" with scenarios {
-  with_tool(() => {
-    write_file("leaps", "#@ 3991593600\n2272060800 10")
-    write_file("a", "{header}Canberra,South,TERRA,1930:17,1930:617\n")
-    write_file("b", header)
-    expect passes("check a b").stdout.ends_with("\n1 contact, 0 overlaps, 0 short turnarounds.\n")
-
-    write_file("network", samples.network_file.trim())
-    expect passes("check a b") == refusal(["network:14: {cut_short}"])
   })
 }
 
@@ -481,58 +258,6 @@ test "plan exits with 0 if every contact is kept whole" with scenarios {
   with_stations(["Kiruna", "Canberra"], () => {
     write_file("a", input)
     expect passes("plan a") == CommandResult { stdout }
-  })
-}
-
-test "plan refuses a bad priority, which check ignores" with scenarios {
-  input = """
-    station,antenna,satellite,start,end,priority
-    Kiruna,North,AQUA,2020-03-01T10:00:00,2020-03-01T10:10:00,1
-    Kiruna,North,TERRA,2020-03-01T11:00:00,2020-03-01T11:10:00,0
-    Kiruna,North,AURA,2020-03-01T12:00:00,2020-03-01T12:10:00,high
-
-    """
-  stdout = """
-    Kiruna, in scale utc (civil)
-      Start                End                  Elapsed  Antenna  Satellite  Status
-      2020-03-01T10:00:00  2020-03-01T10:10:00  600 s    North    AQUA       ok
-      2020-03-01T11:00:00  2020-03-01T11:10:00  600 s    North    TERRA      ok
-      2020-03-01T12:00:00  2020-03-01T12:10:00  600 s    North    AURA       ok
-
-    3 contacts, 0 overlaps, 0 short turnarounds.
-
-    """
-  with_stations(["Kiruna"], () => {
-    write_file("a", input)
-    expect passes("plan a") == refusal([
-      "a:3: the priority '0' isn't a number from 1 to 99 or 'locked'",
-      "a:4: the priority 'high' isn't a number from 1 to 99 or 'locked'",
-    ])
-    expect passes("check a") == CommandResult { stdout }
-  })
-}
-
-test "plan refuses what check does, in the same words" with scenarios {
-  with_tool(() => {
-    write_file("good", samples.contacts_file)
-    write_file("bad", "{header}Kiruna,West,AQUA,2017-12-31T23:50:00,2017-12-31T23:59:00\n")
-    write_file("short", header.trim())
-    files = "good {each("missing", "bad", "short", "short missing bad")}"
-    expect passes("plan {files}").exit_code == 2
-    expect passes("plan {files}") == passes("check {files}")
-  })
-}
-
-test "plan refuses a bad shortest length" with scenarios {
-  with_tool(() => {
-    write_file("a", header)
-    for length in ["60", "-1s", "soon", ""] {
-      expect passes("plan a --min={length}")
-        == refusal(["--min: '{length}' isn't a length of time such as 90s or 1h30m"])
-    }
-
-    expect passes("plan a --min 1.0000000001s")
-      == refusal(["--min: '1.0000000001s' has a part that's finer than a nanosecond"])
   })
 }
 
