@@ -29,3 +29,23 @@ pub fn with_stations(names: [Str], scene: fn()) {
     scene()
   })
 }
+
+// A table of just the last two leap seconds, and a network that defines South before North.
+pub fn with_hand_written_files(scene: fn()) {
+  definitions = """
+    scale utc civil
+    scale jst civil offset +09:00
+    scale cloud smeared before 12h after 12h
+    scale gps weeks epoch 1980-01-06T00:00:19 TAI
+    station Kiruna scale utc
+    station Canberra scale gps
+    antenna South turnaround 1.5m
+    antenna North turnaround 2m
+
+    """
+  with_tool(() => {
+    write_file("leaps", samples.hand_written_leaps)
+    write_file("network", definitions)
+    scene()
+  })
+}

@@ -7,6 +7,8 @@ pub const published_file: [u8] = embed "../examples/leap-seconds.list"
 pub const network_file: [u8] = embed "../examples/network.txt"
 pub const contacts_file: [u8] = embed "../examples/contacts.csv"
 
+pub const hand_written_leaps = "#@\t3991593600\n3644697600\t36\t# x\n3692217600\t37\t# x\n"
+
 pub const header = "station,antenna,satellite,start,end\n"
 pub const noted_header = "station,antenna,satellite,start,end,notes\n"
 pub const ranked_header = "station,antenna,satellite,start,end,priority\n"

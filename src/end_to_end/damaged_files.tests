@@ -1,6 +1,6 @@
 // A file that's cut short, wrongly encoded or has stray quotes mustn't pass for a good one.
 import server/scenarios { write_file }
-import ../main { passes, refusal, with_tool }
+import ../main { passes, refusal, with_hand_written_files, with_tool }
 import ../messages { cut_short, spans_lines }
 import ../samples { header, noted_header }
 
@@ -164,5 +164,15 @@ test "the leap table needs no line break at its end, but the network file does" 
 
     write_file("network", samples.network_file.trim())
     expect passes("check a b") == refusal(["network:14: {cut_short}"])
+  })
+}
+
+test "a table whose last leap has changed its sign doesn't match its hash" with scenarios {
+  entries = samples.hand_written_leaps.replace("\t37\t", "\t35\t")
+  hash = "ae85f6f9 da6aaf74 c8eb0544 5e2ec81d ef95e0a4"
+  with_hand_written_files(() => {
+    write_file("leaps", "#$\t3960835200\n{entries}#h\t{hash}\n")
+    expect passes("convert --from utc --to gps 2020-01-01T00:00:00")
+      == refusal(["leaps:5: the table doesn't match its hash, so it's been damaged or edited"])
   })
 }

@@ -1,6 +1,6 @@
 // A plan keeps its locked contacts' times, and there's none if they conflict.
 import server/scenarios { CommandResult, write_file }
-import ../main { passes, refusal, with_stations, with_tool }
+import ../main { passes, refusal, with_hand_written_files, with_stations, with_tool }
 import ../messages { provisional_warning }
 import ../samples { ranked_header }
 
@@ -169,6 +169,19 @@ test "a new leap second can bring locked contacts into conflict" with scenarios 
     expect passes("plan a") == refusal([
       "a:3: AURA is locked, but conflicts with the locked contact at a:2: "
         + "short turnaround of 119 s (needs 120 s) after AQUA of Kiruna, 1861920037 to 1861920337",
+    ])
+  })
+}
+
+test "locked contacts that are a second too close leave no plan at any antenna" with scenarios {
+  first = "Canberra,South,AURA,1930:0,1930:600,1\nCanberra,North,TERRA,1930:136,1930:700,locked\n"
+  second = "\nKiruna,North,AQUA,2016-12-31T23:50:00,2016-12-31T23:59:60,locked\n"
+  with_hand_written_files(() => {
+    write_file("a", ranked_header + first)
+    write_file("b", ranked_header + second)
+    expect passes("plan a b --csv") == refusal([
+      "a:3: TERRA is locked, but conflicts with the locked contact at b:3: "
+        + "short turnaround of 119 s (needs 120 s) after AQUA of Kiruna, 1929:604217 to 1930:17",
     ])
   })
 }

@@ -1,6 +1,6 @@
 // Examples of the sheets that `plan` prints.
 import server/scenarios { CommandResult, write_file }
-import ../main { passes, with_stations, with_tool }
+import ../main { passes, with_hand_written_files, with_stations, with_tool }
 import ../samples { ranked_header }
 
 const sample_plan: [u8] = embed "../../examples/plan.txt"
@@ -170,5 +170,38 @@ test "an atomic time that a provisional neighbor sets has no mark" with scenario
       "      asked for 2425:50 to 2425:900",
       "      overlap of 28 s with A of Kiruna, 2425:18 (provisional) to 2425:78 (provisional)",
     ]
+  })
+}
+
+test "rows that start together are in the order of the antennas, and then of the input"
+    with scenarios {
+  input = """
+    station,antenna,satellite,start,end,priority
+    Canberra,North,A,1930:100,1930:700,
+    Canberra,North,B,1930:100,1930:850.5,99
+    Canberra,North,C,1930:100,1930:700,locked
+    Canberra,South,D,1930:100,1930:700,
+
+    """
+  stdout = """
+    Kiruna, in scale utc (civil)
+      No contacts.
+
+    Canberra, in scale gps (weeks epoch 1980-01-06T00:00:19 TAI)
+      Start     End         Elapsed  Antenna  Satellite  Status
+      1930:100  1930:700    600 s    South    D          ok
+      1930:100  1930:700    600 s    North    A          DROPPED
+          overlap of 600 s with C of Canberra, 1930:100 to 1930:700
+      1930:100  1930:700    600 s    North    C          ok
+      1930:820  1930:850.5  30.5 s   North    B          TRIMMED
+          asked for 1930:100 to 1930:850.5
+          overlap of 600 s with C of Canberra, 1930:100 to 1930:700
+
+    4 contacts, 2 kept, 1 trimmed, 1 dropped.
+
+    """
+  with_hand_written_files(() => {
+    write_file("a", input)
+    expect passes("plan a --min 0.5m") == CommandResult { exit_code: 1, stdout }
   })
 }

@@ -1,6 +1,6 @@
 // A lock that's outside the priority column mustn't be lost in silence.
 import server/scenarios { CommandResult, write_file }
-import ../main { passes, refusal, with_stations, with_tool }
+import ../main { passes, refusal, with_hand_written_files, with_stations, with_tool }
 import ../messages { stray_lock }
 import ../samples { header, ranked_header }
 
@@ -129,5 +129,14 @@ test "a contact that says locked in any extra column keeps its times, or its row
     } else {
       expect answer == refusal(refusals.map(message => message[..]))
     }
+  })
+}
+
+test "a lock in an unnamed first column is reported along with other bad rows" with scenarios {
+  rows = ",Canberra,East,A,1930:0,1930:600,1\n\n\u{a0}Locked,Canberra,North,B,1930:0,1930:600,2\n"
+  with_hand_written_files(() => {
+    write_file("a", ",{ranked_header}{rows}")
+    expect passes("plan a")
+      == refusal(["a:2: the network has no antenna 'East'", "a:4: {stray_lock}"])
   })
 }
