@@ -2,9 +2,8 @@
 import csv
 import unicode
 import ./leaps { LeapTable }
-import ./mistakes { Mistake }
+import ./mistakes { Invalid, Mistake }
 import ./network { Network, Turnaround, is_printable }
-import ./scales { Invalid }
 import ./text_files { cut_short, not_utf8 }
 import ./timeline { Instant }
 
@@ -140,7 +139,7 @@ fn parse_rows(
     priority = if priority_at is some(position) { reader.row[position].trim() } else { "" }
     origin = Origin { file: file_position, line: at + 1 }
     contact = parse_row(row, priority, origin, definitions, leaps) catch invalid {
-      mistakes.push(Mistake { line: at + 1, message: invalid.message })
+      mistakes.push(invalid.on_line(at + 1))
       continue
     }
 

@@ -8,6 +8,7 @@ import ./contacts { Contact, Priorities }
 import ./layout { Layout }
 import ./leap_file
 import ./leaps { LeapTable }
+import ./lengths { parse_length }
 import ./network { Network }
 import ./plan_csv
 import ./plan_sheets { PlanReport }
@@ -185,9 +186,7 @@ fn make_plan(
   claim before PlanReport.write_sheets(shown, _) { was_made(shown.plan) }
   claim before plan_csv.write(shown, _, _) { was_made(shown) }
 
-  nanos = scales.parse_length(planning.min) catch invalid {
-    fail bad_input("--min: {invalid.message}")
-  }
+  nanos = parse_length(planning.min) catch invalid { fail bad_input("--min: {invalid.message}") }
 
   shortest = i128(nanos) * ticks_per_nano
   requests = read_contacts(files, definitions, leaps, :used)

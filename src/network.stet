@@ -1,7 +1,8 @@
 // Reads the network file, which defines the scales, the stations and the antennas, one to a line.
 import ./leaps { LeapTable }
-import ./mistakes { Mistake }
-import ./scales { Invalid, Scale, parse_length }
+import ./lengths { parse_length }
+import ./mistakes { Invalid }
+import ./scales { Scale }
 import ./text_files
 import ./timeline { ticks_per_nano }
 
@@ -23,7 +24,7 @@ pub fn parse(file: [u8], leaps: LeapTable) -> Network {
   var network = Network {}
   for index, line in text.lines() {
     network.define(line.cut('#').0.words().list(), leaps) catch invalid {
-      fail Mistake { line: index + 1, message: invalid.message }
+      fail invalid.on_line(index + 1)
     }
   }
 

@@ -1,6 +1,8 @@
 // A time scale is a way to keep time together with a way to write it.
 import time
 import ./leaps { LeapTable }
+import ./lengths { parse_length }
+import ./mistakes { Invalid }
 import ./notation { Notation }
 import ./smears { Hours, Smear }
 import ./spelling { Stamp }
@@ -9,14 +11,10 @@ import ./timeline { Count, Instant }
 
 const nanos_per_second = 1_000_000_000
 const seconds_per_hour = 3600
-const digit_chars = ascii_set("0123456789")
 const provisional_mark = " (provisional)"
 
 pub data Scale { name: Text, definition: Text, timebase: Timebase, notation: Notation }
   where (timebase is :atomic_since(_)) != (notation is :calendar(_))
-
-// Why a time or a definition can't be used.
-pub data Invalid { message: Text }
 
 // The smear begins this long before midnight, and ends this long after it.
 spec fn is_smear_of(smear: Smear, before: Str, after: Str) -> Bool {
@@ -148,39 +146,6 @@ pub fn Scale.show(self, instant: Instant, source: Scale, leaps: LeapTable) -> Te
     == (Timebase.utc.reading_at(instant, leaps).day() >= leaps.expiry)
   mark = if @is_provisional(instant, source, leaps) { provisional_mark } else { "" }
   "{@write(instant, leaps)}{mark}"
-}
-
-// Reads a length of time such as 90s or 1h30m, in nanoseconds.
-pub fn parse_length(text: Str) -> Int {
-  claim if succeeds { result >= 0 and time.parsed_duration(text) == some(result) }
-
-  invalid = Invalid { message: "'{text}' isn't a length of time such as 90s or 1h30m" }
-  length = time.NanoDuration.parse(text) catch _ { fail invalid }
-  if length.ns < 0 { fail invalid }
-
-  // The library drops any such part, and a turnaround that was cut short could hide a conflict.
-  if not text.split('.').list()[1..].all(are_whole_nanos) {
-    fail Invalid { message: "'{text}' has a part that's finer than a nanosecond" }
-  }
-
-  length.ns
-}
-
-// Whether the decimals after a point in a valid length are a whole number of nanoseconds. For
-// 1.5m30s, `after_point` is 5m30s.
-fn are_whole_nanos(after_point: Str) -> Bool {
-  rest = after_point.trim_start_chars(digit_chars)
-  decimals = after_point[..after_point.size - rest.size].trim_end_chars("0")
-  if decimals.is_empty() { return true }
-
-  // Even an hour has no whole nanoseconds past its 13th decimal.
-  divisor = Int(10).checked_pow(decimals.size) else return false
-  numerator = decimals.to_int() else panic("it's less than the divisor")
-  unit = time.NanoDuration.parse("1{rest.split_in(digit_chars)[0]}") catch _ {
-    panic("a unit follows each number")
-  }
-
-  i128(numerator) * unit.ns % divisor == 0
 }
 
 fn parse_zone(words: [Str]) -> Notation {
