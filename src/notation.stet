@@ -92,6 +92,7 @@ spec fn has_four_digit_year(nanos: Int) -> Bool {
 
 // The reading has to be one that a clock shows at some instant.
 pub fn Notation.format(self, reading: Reading) -> Text {
+  // With no `)`, the text can't seem to end in the provisional mark, which `Scale.show` may add.
   claim if @can_write(reading) { @spells(result, reading) and not result.has(')') }
 
   Count { nanos, rest } = reading.count

@@ -4,13 +4,11 @@ import ./leaps { LeapTable }
 import ./lengths { parse_length }
 import ./mistakes { Invalid }
 import ./notation { Notation }
-import ./smears { Hours, Smear }
+import ./smears { Smear }
 import ./spelling { Stamp }
 import ./timebases { Epoch, Timebase }
 import ./timeline { Count, Instant }
 
-const nanos_per_second = 1_000_000_000
-const seconds_per_hour = 3600
 const provisional_mark = " (provisional)"
 
 pub data Scale { name: Text, definition: Text, timebase: Timebase, notation: Notation }
@@ -95,7 +93,7 @@ pub fn Scale.read(self, text: Str, leaps: LeapTable) -> Instant {
 
   // A time whose seconds are written as 60 is accepted where the table inserts a second, and
   // nowhere else. Only a fraction of a nanosecond, after a +, can have it refused there.
-  claim if @utc_stamp(text) is some(stamp) and stamp.nanos >= 60 * nanos_per_second {
+  claim if @utc_stamp(text) is some(stamp) and stamp.nanos >= 60 * 1_000_000_000 {
     is_inserted = @timebase is :utc
       and stamp.minute.floor_mod(1440) == 1439
       and leaps.lists(stamp.minute.floor_div(1440), 1)
@@ -107,7 +105,7 @@ pub fn Scale.read(self, text: Str, leaps: LeapTable) -> Instant {
   // A civil time is behind atomic time by the table's offset for its day in UTC.
   claim if succeeds and @timebase is :utc and @utc_stamp(text) is some(stamp) {
     seconds = stamp.minute * 60 + leaps.offset_on(stamp.minute.floor_div(1440))
-    result / timeline.ticks_per_nano == seconds * nanos_per_second + stamp.nanos
+    result / timeline.ticks_per_nano == seconds * 1_000_000_000 + stamp.nanos
   }
 
   reading = @notation.parse(text.trim_suffix(provisional_mark))
@@ -118,6 +116,7 @@ pub fn Scale.read(self, text: Str, leaps: LeapTable) -> Instant {
 }
 
 pub fn Scale.write(self, instant: Instant, leaps: LeapTable) -> Text {
+  // The provisional mark ends in a `)`, so a time with none can't be taken for one that's marked.
   claim @notation.spells(result, @timebase.reading_at(instant, leaps)) and not result.has(')')
 
   reading = @timebase.reading_at(instant, leaps)
@@ -164,19 +163,9 @@ fn parse_offset(text: Str) -> time.Offset? {
 }
 
 fn parse_smear(before: Str, after: Str) -> Smear {
-  smear_of(parse_length(before), parse_length(after)) else fail Invalid {
+  Smear.from_lengths(parse_length(before), parse_length(after)) else fail Invalid {
     message: "a smear's two parts must be whole seconds, and add up to 1 to 24 whole hours",
   }
-}
-
-fn smear_of(before_nanos: Int, after_nanos: Int) -> Smear? {
-  require before_nanos >= 0, after_nanos >= 0
-
-  if before_nanos % nanos_per_second != 0 or after_nanos % nanos_per_second != 0 { return none }
-  lead_seconds = before_nanos / nanos_per_second
-  seconds = lead_seconds + after_nanos / nanos_per_second
-  if seconds % seconds_per_hour != 0 { return none }
-  Smear { hours: try Hours.of(seconds / seconds_per_hour), lead_seconds }
 }
 
 fn parse_epoch(text: Str, basis: Str, leaps: LeapTable) -> Epoch {

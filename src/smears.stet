@@ -16,6 +16,17 @@ pub type Hours = Int where 1 <= it <= 24
 pub data Smear { hours: Hours, lead_seconds: Int }
   where 0 <= lead_seconds <= hours * seconds_per_hour
 
+// It's none unless both lengths are whole seconds, and they add up to a valid number of hours.
+pub fn Smear.from_lengths(before_nanos: Int, after_nanos: Int) -> Smear? {
+  require before_nanos >= 0, after_nanos >= 0
+
+  if before_nanos % nanos_per_second != 0 or after_nanos % nanos_per_second != 0 { return none }
+  lead_seconds = Int(before_nanos / nanos_per_second)
+  seconds = lead_seconds + Int(after_nanos / nanos_per_second)
+  if seconds % seconds_per_hour != 0 { return none }
+  Smear { hours: try Hours.of(seconds / seconds_per_hour), lead_seconds }
+}
+
 // How many nanoseconds the clock has counted since it began to smear the midnight that ends `day`.
 pub spec fn Smear.progress(self, count: Count, day: Int) -> Int {
   count.nanos - ((day + 1) * 86_400 - @lead_seconds) * 1_000_000_000
