@@ -3,9 +3,13 @@ import time
 import ./leaps { Entry, LeapTable, Offset, TableDay }
 import ./mistakes { Mistake }
 import ./sha1
+import ./text_files
 
 const seconds_per_day = 86_400
 const days_from_1900_to_1970 = 25_567
+
+// Something that was read, and the number of its line.
+data Numbered<T> { line: Int, value: T }
 
 // The line has more than spaces and a comment, and isn't the expiry.
 pub spec fn has_fields(line: Str) -> Bool {
@@ -13,10 +17,10 @@ pub spec fn has_fields(line: Str) -> Bool {
     and not line.trim().starts_with("#@")
 }
 
-pub fn parse(text: Str) -> LeapTable {
+pub fn parse(file: [u8]) -> LeapTable {
   // A leap second that was skipped would put every later civil time a second off.
   claim if succeeds {
-    result.entries.size == text.lines().count(line => has_fields(line))
+    result.entries.size == text_files.decode(file).lines().count(line => has_fields(line))
   }
 
   // By `scales.unmarked_text_stays`, no table that may follow changes an unmarked time.
@@ -26,31 +30,37 @@ pub fn parse(text: Str) -> LeapTable {
     }
   }
 
-  var expiry: (Int, TableDay)? = none, entries = List<(Int, Entry)>()
+  text = text_files.decode(file)
+  var found_expiry: Numbered<TableDay>? = none, entries = List<Numbered<Entry>>()
   for index, content in text.lines() {
     invariant entries.size == text.lines()[..index].count(each => has_fields(each))
 
     line = index + 1
+
+    // Unlike the other tags, this needn't be a whole word, since its number may follow with no
+    // space, as in #@3991593600.
     if content.trim().strip_prefix("#@") is some(timestamp) {
-      if expiry is not none {
+      if found_expiry is not none {
         fail Mistake { line, message: "the table has a second expiry" }
       }
 
-      expiry = (line, parse_day(timestamp.trim(), line))
+      found_expiry = Numbered { line, value: parse_day(timestamp.trim(), line) }
       continue
     }
 
     (fields, _) = content.cut('#')
-    if not fields.is_blank() { entries.push((line, parse_entry(fields, line))) }
+    if not fields.is_blank() {
+      entries.push(Numbered { line, value: parse_entry(fields, line) })
+    }
   }
 
-  (expiry_line, expiry_day) = expiry
+  expiry = found_expiry
     else fail Mistake { line: none, message: "the table has no expiry line, which starts with #@" }
-  leaps = build_table(entries, expiry_day)
+  leaps = build_table(entries, expiry.value)
   check_hash(text, leaps)
   if leaves_leap_open(leaps) {
     fail Mistake {
-      line: expiry_line,
+      line: expiry.line,
       message: "the table leaves open whether a leap second comes just before its expiry, "
         + "so it needs an entry for that day, or another expiry",
     }
@@ -80,10 +90,10 @@ fn check_hash(text: Str, leaps: LeapTable) {
     }
   }
 
-  expected = hash_of(updates.flat_map(update => update.words), leaps)
+  expected = hash_of(updates.flat_map(update => update.value), leaps)
   for hash in hashes {
     // They're compared as numbers, since some publishers leave out a word's leading zeros.
-    if hash.words.map(word => word.bytes.parse_digits(16))
+    if hash.value.map(word => word.bytes.parse_digits(16))
         != expected.map(word => some(Int(word))) {
       fail Mistake {
         line: hash.line,
@@ -93,15 +103,14 @@ fn check_hash(text: Str, leaps: LeapTable) {
   }
 }
 
-// `words` are those after the tag.
-data TaggedLine { line: Int, words: List<Str> }
-
-fn lines_tagged(tag: Str, text: Str) -> List<TaggedLine> {
-  var found = List<TaggedLine>()
+// The words after the tag, on each line that has it. The tag has to be a whole word, since a
+// comment may begin in the same way, as "#hand made" does.
+fn lines_tagged(tag: Str, text: Str) -> List<Numbered<List<Str>>> {
+  var found = List<Numbered<List<Str>>>()
   for index, content in text.lines() {
     words = content.words().list()
     if words.first() == tag {
-      found.push(TaggedLine { line: index + 1, words: copy words[1..] })
+      found.push(Numbered { line: index + 1, value: copy words[1..] })
     }
   }
 
@@ -117,20 +126,20 @@ fn hash_of(updated: [Str], leaps: LeapTable) -> sha1.Digest {
 
 fn timestamp_of(day: TableDay) -> Int { (day + days_from_1900_to_1970) * seconds_per_day }
 
-// Each entry comes with the number of its line.
-fn build_table(entries: [(Int, Entry)], expiry: TableDay) -> LeapTable {
+fn build_table(entries: [Numbered<Entry>], expiry: TableDay) -> LeapTable {
   claim if succeeds {
-    result.entries == entries.map(numbered => numbered.1) and result.expiry == expiry
+    result.entries == entries.map(entry => entry.value) and result.expiry == expiry
   }
 
-  (first_line, first) = entries.first()
-    else fail Mistake { line: none, message: "the table has no entries" }
-  var leaps = LeapTable.new(first, expiry) catch problem {
-    fail Mistake { line: first_line, message: problem.message }
+  first = entries.first() else fail Mistake { line: none, message: "the table has no entries" }
+  var leaps = LeapTable.new(first.value, expiry) catch problem {
+    fail Mistake { line: first.line, message: problem.message }
   }
 
-  for (line, entry) in entries[1..] {
-    leaps.add(entry) catch problem { fail Mistake { line, message: problem.message } }
+  for entry in entries[1..] {
+    leaps.add(entry.value) catch problem {
+      fail Mistake { line: entry.line, message: problem.message }
+    }
   }
 
   leaps

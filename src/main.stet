@@ -82,12 +82,10 @@ spec fn was_read(file: cli.File, bytes: [u8]) -> Bool {
 }
 
 fn read_leaps(file: cli.File) -> LeapTable {
-  claim before text_files.decode(bytes) { was_read(file, bytes) }
+  claim before leap_file.parse(bytes) { was_read(file, bytes) }
 
   bytes = read_bytes(file)
-  leap_file.parse(text_files.decode(bytes)) catch mistake {
-    fail bad_input(mistake.describe(file.text()))
-  }
+  leap_file.parse(bytes) catch mistake { fail bad_input(mistake.describe(file.text())) }
 }
 
 fn read_network(file: cli.File, leaps: LeapTable) -> Network {

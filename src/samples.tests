@@ -14,7 +14,7 @@ pub const noted_header = "station,antenna,satellite,start,end,notes\n"
 pub const ranked_header = "station,antenna,satellite,start,end,priority\n"
 
 // Its last leap second ends 2016, and it expires on 2026-06-28.
-pub fn published_leaps() -> LeapTable { leap_file.parse(published_file.utf8_lossy()) }
+pub fn published_leaps() -> LeapTable { leap_file.parse(published_file) }
 
 // The published table, with a made-up second taken from the end of 2020.
 pub fn leaps_with_removal() -> LeapTable {
