@@ -1,22 +1,17 @@
 // Reads the contacts that stations submit as CSV, and places them on the timeline.
 import csv
-import unicode
+import ./columns { Columns, Purpose }
 import ./leaps { LeapTable }
 import ./mistakes { Invalid, Mistake }
 import ./network { Network, Turnaround, is_printable }
 import ./text_files { cut_short, not_utf8 }
 import ./timeline { Instant }
 
-const columns: [Str; 5] = ["station", "antenna", "satellite", "start", "end"]
-
 // 1 is first.
 pub type Rank = u8 where 1 <= it <= 99
 
 // A locked contact is already in its satellite's command queue, so its times can't change.
 pub type Priority = locked | ranked(Rank)
-
-// What to do with a file's `priority` column, if it has one, and with a lock in any other column.
-pub type Priorities = ignored | used
 
 // Where a contact was read. `file` is a position in the command's files, and the first line is 1.
 pub data Origin { file: Int, line: Int }
@@ -57,8 +52,8 @@ pub fn parse(
   file: [u8],
   definitions: Network,
   leaps: LeapTable,
-  priorities: Priorities = :ignored,
-  file_position: Int = 0,
+  purpose: Purpose,
+  file_position: Int,
 ) -> List<Contact> {
   claim if succeeds {
     every contact in result { contact.belongs_to(definitions) }
@@ -85,7 +80,7 @@ pub fn parse(
     text_files.lines_of(whole_lines),
     definitions,
     leaps,
-    priorities,
+    purpose,
     file_position,
     edit mistakes,
   ) catch mistake {
@@ -103,7 +98,7 @@ fn parse_rows(
   lines: [[u8]],
   definitions: Network,
   leaps: LeapTable,
-  priorities: Priorities,
+  purpose: Purpose,
   file_position: Int,
   edit mistakes: List<Mistake>,
 ) -> List<Contact> {
@@ -122,10 +117,9 @@ fn parse_rows(
 
   var reader = csv.line_reader(','), contacts = List<Contact>()
   reader.max_row_bytes = Size.largest()
-  header_at = lines.find_where(line => not line.is_empty()) else fail missing_column(columns[0])
-  header = read_header(edit reader, lines, header_at)
-  positions = find_columns(header)
-  priority_at = if priorities is :used { header.find("priority") } else { none }
+  header_at = lines.find_where(line => not line.is_empty()) else lines.size
+  header = if header_at < lines.size { read_header(edit reader, lines, header_at) } else { [] }
+  columns = Columns.find(header, purpose)
   for at in header_at + 1..lines.size {
     // Each row so far has given a contact or a mistake.
     invariant contacts.size + mistakes.size
@@ -135,34 +129,13 @@ fn parse_rows(
     if lines[at].is_empty() { continue }
     read_cells(edit reader, lines, at)
     if reader.row.size != header.size { fail broken_csv(at, :wrong_cell_count) }
-    row = positions.map(position => reader.row[position].trim())
-    priority = if priority_at is some(position) { reader.row[position].trim() } else { "" }
     origin = Origin { file: file_position, line: at + 1 }
-    contact = parse_row(row, priority, origin, definitions, leaps) catch invalid {
+    contacts.push(parse_row(reader.row, columns, origin, definitions, leaps)) catch invalid {
       mistakes.push(invalid.on_line(at + 1))
-      continue
-    }
-
-    if priorities is :used and not contact.is_locked() and has_lock_cell(reader.row, positions) {
-      mistakes.push(stray_lock(at))
-    } else {
-      contacts.push(contact)
     }
   }
 
   contacts
-}
-
-// Whether a cell says `locked`, other than those at `positions`, where it would just be a name.
-// No-break spaces are trimmed too, since they can't be seen and a missed lock costs a pass.
-fn has_lock_cell(cells: [Text], positions: [Int]) -> Bool {
-  for position, cell in cells {
-    if not positions.has(position) and unicode.trim(cell).equals_no_case_ascii("locked") {
-      return true
-    }
-  }
-
-  false
 }
 
 // Reads the line at `at` into `reader.row`. CSV would let a quoted cell go on to later lines, but
@@ -194,65 +167,49 @@ fn broken_csv(at: Int, kind: csv.ErrorKind) -> Mistake {
   Mistake { line: at + 1, message: "{kind.message()}" }
 }
 
-fn stray_lock(at: Int) -> Mistake {
-  Mistake {
-    line: at + 1,
-    message: "'locked' is in a column that's ignored: a lock belongs in the 'priority' column",
-  }
-}
-
-fn missing_column(column: Str) -> Mistake {
-  Mistake { line: none, message: "the header has no column '{column}'" }
-}
-
-// Where each of `columns` is in the header.
-fn find_columns(header: [Text]) -> List<Int> {
-  claim if succeeds { result.size == 5 and header.size > 0 }
-  claim if succeeds {
-    every i, at in result { 0 <= at < header.size and header[at] == columns[i] }
-  }
-
-  columns.map(column => header.find(column) else fail missing_column(column))
-}
-
 fn parse_row(
-  row: [Str],
-  priority_text: Str,
+  cells: [Text],
+  columns: Columns,
   origin: Origin,
   definitions: Network,
   leaps: LeapTable,
 ) -> Contact {
   claim if succeeds {
-    row.size == 5
-      and result.belongs_to(definitions)
-      and definitions.stations.key_at(result.station) == row[0]
-      and definitions.antennas.key_at(result.antenna) == row[1]
-      and result.satellite == row[2]
-      and result.start == definitions.stations.value_at(result.station).read(row[3], leaps)
-      and result.end == definitions.stations.value_at(result.station).read(row[4], leaps)
-      and result.priority == parse_priority(priority_text)
+    given = columns.pick(cells)
+    result.belongs_to(definitions)
+      and definitions.stations.key_at(result.station) == given.station
+      and definitions.antennas.key_at(result.antenna) == given.antenna
+      and result.satellite == given.satellite
+      and result.start == definitions.stations.value_at(result.station).read(given.start, leaps)
+      and result.end == definitions.stations.value_at(result.station).read(given.end, leaps)
+      and result.priority == parse_priority(given.priority)
   }
 
-  [station_name, antenna_name, satellite, start_text, end_text] =
-    row else panic("a row has a cell for each column")
-  station = definitions.stations.position(station_name)
-    else fail Invalid { message: "the network has no station '{station_name}'" }
-  antenna = definitions.antennas.position(antenna_name)
-    else fail Invalid { message: "the network has no antenna '{antenna_name}'" }
-  if satellite.is_empty() or not is_printable(satellite) {
+  row = columns.pick(cells)
+  station = definitions.stations.position(row.station)
+    else fail Invalid { message: "the network has no station '{row.station}'" }
+  antenna = definitions.antennas.position(row.antenna)
+    else fail Invalid { message: "the network has no antenna '{row.antenna}'" }
+  if row.satellite.is_empty() or not is_printable(row.satellite) {
     fail Invalid { message: "the satellite's name is empty, or has a control character" }
   }
 
   scale = definitions.stations.value_at(station)
-  start = scale.read(start_text, leaps)
-  end = scale.read(end_text, leaps)
+  start = scale.read(row.start, leaps)
+  end = scale.read(row.end, leaps)
   if end <= start {
     fail Invalid { message: "the contact doesn't end after it starts" }
   }
 
+  priority = parse_priority(row.priority)
+  if priority is not some(:locked) and columns.has_stray_lock(cells) {
+    fail Invalid {
+      message: "'locked' is in a column that's ignored: a lock belongs in the 'priority' column",
+    }
+  }
+
   turnaround = definitions.antennas.value_at(antenna)
-  priority = parse_priority(priority_text)
-  Contact { station, antenna, turnaround, satellite, start, end, priority, origin }
+  Contact { station, antenna, turnaround, satellite: row.satellite, start, end, priority, origin }
 }
 
 fn parse_priority(text: Str) -> Priority? {

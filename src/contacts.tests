@@ -2,10 +2,12 @@ import ./messages
 import ./samples { header, published_leaps, sample_network }
 import ./timeline { ticks_per_second }
 
-fn complaints(text: [u8], priorities: Priorities = :ignored) -> List<Text> {
-  leaps = published_leaps()
-  definitions = sample_network()
-  _ = parse(text, definitions, leaps, priorities) catch rejected {
+fn contacts_in(file: [u8], purpose: Purpose = :checking) -> List<Contact> {
+  parse(file, sample_network(), published_leaps(), purpose, 0)
+}
+
+fn complaints(file: [u8], purpose: Purpose = :checking) -> List<Text> {
+  _ = contacts_in(file, purpose) catch Rejected(rejected) {
     return rejected.mistakes.map(mistake => mistake.describe("in"))
   }
 
@@ -17,28 +19,27 @@ test "each row is read in its station's scale" {
     + "Canberra,South,AQUA,1930:17,1930:19\n"
     + "Goldstone,South,AQUA,1861920036,1861920038\n"
   start = 1_483_228_836 * ticks_per_second
-  expect parse(header + rows, sample_network(), published_leaps())
-    == [(0, 2), (2, 3), (1, 4)].map(((station, line)) => Contact {
-      station,
-      antenna: 1,
-      turnaround: 90 * ticks_per_second,
-      satellite: "AQUA",
-      start,
-      end: start + 2 * ticks_per_second,
-      origin: Origin { file: 0, line },
-    })
+  expect contacts_in(header + rows) == [(0, 2), (2, 3), (1, 4)].map(((station, line)) => Contact {
+    station,
+    antenna: 1,
+    turnaround: 90 * ticks_per_second,
+    satellite: "AQUA",
+    start,
+    end: start + 2 * ticks_per_second,
+    origin: Origin { file: 0, line },
+  })
 }
 
 test "a contact knows its file and line, and blank lines count" {
   row = "Canberra,North,AQUA,1:0,1:9\r\n"
-  all = parse("\n{header}{row}\r\n{row}", sample_network(), published_leaps(), file_position: 7)
+  all = parse("\n{header}{row}\r\n{row}", sample_network(), published_leaps(), :checking, 7)
   expect all.map(contact => contact.origin) == [3, 5].map(line => Origin { file: 7, line })
 }
 
 test "columns are found by name, and others are ignored" {
   text =
     "End, Start, Note, Satellite, Antenna, Station\r\n1930:9, 1930:1,,\"A, B\", North, Canberra\r\n"
-  [contact] = parse(text, sample_network(), published_leaps()) else panic("there's one row")
+  [contact] = contacts_in(text) else panic("there's one row")
   expect contact.satellite == "A, B" and contact.end - contact.start == 8 * ticks_per_second
 }
 
@@ -135,11 +136,11 @@ test "a quote that's left open is judged by all the later lines, even if they ar
   expect complaints(concat([opened, "\"\n"])) == ["in:2: {messages.spans_lines}"]
 }
 
-type Row = good | blank | bad | broken | spoiled
-type Rows = List<Row> where it.size <= 6
+type RowKind = good | blank | bad | broken | spoiled
+type RowKinds = List<RowKind> where it.size <= 6
 
 test "bad rows are reported up to the first line that's broken or isn't UTF-8" (
-  rows: Rows,
+  rows: RowKinds,
   is_cut_short: Bool,
 ) {
   var file = copy header.bytes, expected = List<Text>(), has_ended = false
@@ -199,8 +200,7 @@ test "every line after the header is one contact, or the first that isn't a row 
   if unfair.first() is some(number) {
     expect complaints(text).map(complaint => "{complaint.cut(' ').0}") == ["in:{number}:"]
   } else {
-    expect parse(text, sample_network(), published_leaps()).map(contact => copy contact.satellite)
-      == satellites
+    expect contacts_in(text).map(contact => copy contact.satellite) == satellites
   }
 }
 
@@ -209,21 +209,21 @@ fn with_priorities(cells: [Str]) -> Text {
   " Priority ,{header}{rows.join("")}"
 }
 
-fn priorities_in(text: Str, priorities: Priorities) -> List<Priority?> {
-  parse(text, sample_network(), published_leaps(), priorities).map(contact => contact.priority)
+fn priorities_in(text: Str, purpose: Purpose) -> List<Priority?> {
+  contacts_in(text, purpose).map(contact => contact.priority)
 }
 
 test "a priority is a number from 1 to 99, or is left out" {
   text = with_priorities(["1", "99", "", " ", " 07 ", `"10"`, "{"0".repeat(30)}5"])
-  expect priorities_in(text, :used)
+  expect priorities_in(text, :planning)
     == [:ranked(1), :ranked(99), none, none, :ranked(7), :ranked(10), :ranked(5)]
-  expect priorities_in("{header}Canberra,North,AQUA,1:0,1:9\n", :used) == [none]
+  expect priorities_in("{header}Canberra,North,AQUA,1:0,1:9\n", :planning) == [none]
 }
 
 test "a priority may be locked, in any case" {
   text = with_priorities([each("locked", "LOCKED", " lOcKeD ", `" Locked"`)])
-  expect priorities_in(text, :used) == [:locked]
-  expect priorities_in(text, :ignored) == [none]
+  expect priorities_in(text, :planning) == [:locked]
+  expect priorities_in(text, :checking) == [none]
 }
 
 test "any other priority is refused at its line, unless priorities are ignored" {
@@ -247,7 +247,7 @@ test "any other priority is refused at its line, unless priorities are ignored" 
     "loc\u{212a}ed",
   )
   text = with_priorities(["1", bad])
-  expect complaints(text, :used)
+  expect complaints(text, :planning)
     == ["in:3: the priority '{bad}' isn't a number from 1 to 99 or 'locked'"]
-  expect priorities_in(text, :ignored) == [none, none]
+  expect priorities_in(text, :checking) == [none, none]
 }

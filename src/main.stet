@@ -3,8 +3,9 @@ import cli
 import io
 import system
 import time
+import ./columns { Purpose }
 import ./conflicts { Conflict, Schedule }
-import ./contacts { Contact, Priorities }
+import ./contacts { Contact }
 import ./layout { Layout }
 import ./leap_file
 import ./leaps { LeapTable }
@@ -119,7 +120,7 @@ fn read_contacts(
   files: [cli.File],
   definitions: Network,
   leaps: LeapTable,
-  priorities: Priorities,
+  purpose: Purpose,
 ) -> List<Contact> {
   claim if succeeds {
     every contact in result { contact.belongs_to(definitions) }
@@ -131,7 +132,7 @@ fn read_contacts(
 
   var all = List<Contact>(), messages = List<Text>()
   for at, file in files {
-    all.append(contacts.parse(read_bytes(file), definitions, leaps, priorities, at)) catch failure {
+    all.append(contacts.parse(read_bytes(file), definitions, leaps, purpose, at)) catch failure {
       match failure {
         BadInput(bad) => messages.extend(bad.messages)
         contacts.Rejected(rejected) =>
@@ -155,7 +156,7 @@ fn check(files: [cli.File], definitions: Network, leaps: LeapTable) -> Outcome {
   // No sheet comes from a file that stops in the middle of a line.
   claim before Report.write(_, _) { are_last_lines_whole() }
 
-  schedule = Schedule.of(read_contacts(files, definitions, leaps, :ignored))
+  schedule = Schedule.of(read_contacts(files, definitions, leaps, :checking))
   io.with_stdout(add => Report { schedule, definitions, leaps }.write(add))
   if schedule.conflicts.is_empty() { :clear } else { :conflicts }
 }
@@ -187,7 +188,7 @@ fn make_plan(
   nanos = parse_length(planning.min) catch invalid { fail bad_input("--min: {invalid.message}") }
 
   shortest = i128(nanos) * ticks_per_nano
-  requests = read_contacts(files, definitions, leaps, :used)
+  requests = read_contacts(files, definitions, leaps, :planning)
   layout = Layout { definitions, leaps }
   plan = Plan.of(requests, shortest, definitions, leaps) catch locked {
     messages = locked.conflicts.map(conflict => describe_locked(conflict, requests, files, layout))

@@ -11,7 +11,7 @@ fn plan_of(rows: [Str], shortest_seconds: Int = 60) -> Plan {
     text.add("Goldstone,{satellite},{antenna},190000{start},190000{end},{priority}\n")
   }
 
-  all = contacts.parse(text, definitions, leaps, :used)
+  all = contacts.parse(text, definitions, leaps, :planning, 0)
   Plan.of(all, shortest_seconds * ticks_per_second, definitions, leaps)
 }
 

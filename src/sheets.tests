@@ -5,7 +5,7 @@ fn sheets_for(rows: [Str]) -> List<Text> {
   leaps = published_leaps()
   definitions = sample_network()
   text = "{header}{rows.join("\n")}\n"
-  schedule = Schedule.of(contacts.parse(text, definitions, leaps))
+  schedule = Schedule.of(contacts.parse(text, definitions, leaps, :checking, 0))
   var output = List<u8>()
   Report { schedule, definitions, leaps }.write(bytes => output.extend(bytes))
   without_spacing(output.utf8_lossy())
