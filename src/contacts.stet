@@ -1,10 +1,10 @@
 // Reads the contacts that stations submit as CSV, and places them on the timeline.
-import csv
 import ./columns { Columns, Purpose }
+import ./csv_rows { RowReader, filled_line_count }
 import ./leaps { LeapTable }
 import ./mistakes { Invalid, Mistake }
 import ./network { Network, Turnaround, is_printable }
-import ./text_files { cut_short, not_utf8 }
+import ./text_files { cut_short }
 import ./timeline { Instant }
 
 // 1 is first.
@@ -36,8 +36,6 @@ pub spec fn Contact.belongs_to(self, definitions: Network) -> Bool {
     and @antenna < definitions.antennas.size
     and @turnaround == definitions.antennas.value_at(@antenna)
 }
-
-spec fn filled_line_count(lines: [[u8]]) -> Int { lines.count(line => not line.is_empty()) }
 
 // These are just the contacts that `parse_row` has returned, in order.
 spec fn are_as_parsed(contacts: [Contact]) -> Bool {
@@ -75,96 +73,57 @@ pub fn parse(
     fail Rejected { mistakes: [cut_short(file)] }
   }
 
-  var mistakes = List<Mistake>()
-  contacts = parse_rows(
-    text_files.lines_of(whole_lines),
-    definitions,
-    leaps,
-    purpose,
-    file_position,
-    edit mistakes,
-  ) catch mistake {
-    mistakes.push(mistake)
-    []
-  }
-
-  if is_cut_short { mistakes.push(cut_short(file)) }
-  if not mistakes.is_empty() { fail Rejected { mistakes } }
-  contacts
+  var findings =
+    parse_rows(text_files.lines_of(whole_lines), definitions, leaps, purpose, file_position)
+  if is_cut_short { findings.mistakes.push(cut_short(file)) }
+  if not findings.mistakes.is_empty() { fail Rejected { mistakes: findings.mistakes } }
+  findings.contacts
 }
 
-// Returns the good rows' contacts, and adds a mistake for each of the other rows.
+// The good rows' contacts, and all that's wrong with the rest.
+data Findings { contacts: List<Contact>, mistakes: List<Mistake> }
+
+spec fn was_read_to_end() -> Bool { RowReader.next_row returned false }
+
+// Carries on after a bad row, but not after a bad header or broken CSV.
 fn parse_rows(
   lines: [[u8]],
   definitions: Network,
   leaps: LeapTable,
   purpose: Purpose,
   file_position: Int,
-  edit mistakes: List<Mistake>,
-) -> List<Contact> {
-  claim if succeeds {
-    every contact in result { contact.belongs_to(definitions) }
+) -> Findings {
+  claim every contact in result.contacts { contact.belongs_to(definitions) }
+  claim if result.mistakes.is_empty() { was_read_to_end() and are_as_parsed(result.contacts) }
+  claim if was_read_to_end() {
+    result.contacts.size + result.mistakes.size == filled_line_count(lines) - 1
   }
 
-  claim if succeeds {
-    result.size + mistakes.size == filled_line_count(lines) - 1 + old mistakes.size
-  }
-
-  claim if succeeds and mistakes.is_empty() { are_as_parsed(result) }
-  claim if succeeds {
+  claim if was_read_to_end() {
     every line in lines { is_utf8(line) }
   }
 
-  var reader = csv.line_reader(','), contacts = List<Contact>()
-  reader.max_row_bytes = Size.largest()
-  header_at = lines.find_where(line => not line.is_empty()) else lines.size
-  header = if header_at < lines.size { read_header(edit reader, lines, header_at) } else { [] }
-  columns = Columns.find(header, purpose)
-  for at in header_at + 1..lines.size {
-    // Each row so far has given a contact or a mistake.
-    invariant contacts.size + mistakes.size
-      == filled_line_count(lines[..at]) - 1 + old mistakes.size
-    invariant every line in lines[..at] { is_utf8(line) }
+  var contacts = List<Contact>(), mistakes = List<Mistake>()
+  {
+    var reader = RowReader.new(lines)
+    columns = Columns.find(reader.header, purpose)
+    while reader.next_row() {
+      invariant reader.lines == lines
+      invariant if mistakes.is_empty() { are_as_parsed(contacts) }
 
-    if lines[at].is_empty() { continue }
-    read_cells(edit reader, lines, at)
-    if reader.row.size != header.size { fail broken_csv(at, :wrong_cell_count) }
-    origin = Origin { file: file_position, line: at + 1 }
-    contacts.push(parse_row(reader.row, columns, origin, definitions, leaps)) catch invalid {
-      mistakes.push(invalid.on_line(at + 1))
+      // Each row so far has given a contact or a mistake.
+      invariant contacts.size + mistakes.size == filled_line_count(lines[..reader.line]) - 1
+
+      origin = Origin { file: file_position, line: reader.line }
+      contacts.push(parse_row(reader.cells(), columns, origin, definitions, leaps)) catch invalid {
+        mistakes.push(invalid.on_line(reader.line))
+      }
     }
+  } catch mistake {
+    mistakes.push(mistake)
   }
 
-  contacts
-}
-
-// Reads the line at `at` into `reader.row`. CSV would let a quoted cell go on to later lines, but
-// then two stray quotes could hide the contacts between them.
-fn read_cells(edit reader: csv.LineReader, lines: [[u8]], at: Int) {
-  if lines[at].utf8() is none { fail not_utf8(at + 1) }
-  match reader.add_line(lines[at]) {
-    :row if not lines[at].has('\r') => {}
-    :invalid(kind) => fail broken_csv(at, kind)
-    :need_input if not lines[at + 1..].any(line => line.has('"')) =>
-      fail broken_csv(at, :unclosed_quote)
-    else => fail Mistake {
-      line: at + 1,
-      message: "a cell spans lines, and a stray quote may be why",
-    }
-  }
-}
-
-// Returns the columns' names, trimmed and in lower case.
-fn read_header(edit reader: csv.LineReader, lines: [[u8]], at: Int) -> List<Text> {
-  read_cells(edit reader, lines, at)
-  header = reader.row.map(name => name.trim().lower_ascii())
-  names = header.filter(name => not name.is_empty())
-  if Set.of(names).size < names.size { fail broken_csv(at, :duplicate_column) }
-  header
-}
-
-fn broken_csv(at: Int, kind: csv.ErrorKind) -> Mistake {
-  Mistake { line: at + 1, message: "{kind.message()}" }
+  Findings { contacts, mistakes }
 }
 
 fn parse_row(
