@@ -64,9 +64,11 @@ pub fn Layout.is_provisional(self, contact: Contact) -> Bool {
   @scale_of(contact).timebase.is_provisional(contact.end, @leaps)
 }
 
-// It follows a summary if any contact is provisional.
-pub fn Layout.warning(self) -> Text {
+// The totals, and a warning if any contact is provisional. It has no line break at its end.
+pub fn Layout.summary(self, totals: [Text], is_provisional: Bool) -> Text {
+  counts = "{totals.join(", ")}."
+  if not is_provisional { return counts }
   expiry = time.Date.from_day_number(@leaps.expiry)
-  "Some contacts are provisional, since the leap table's expiry is {expiry}. "
+  "{counts}\nSome contacts are provisional, since the leap table's expiry is {expiry}. "
     + "A new leap second could change what they conflict with."
 }

@@ -3,6 +3,7 @@ import cli
 import io
 import system
 import time
+import ./check_sheets { CheckReport }
 import ./columns { Purpose }
 import ./conflicts { Conflict, Schedule }
 import ./contacts { Contact }
@@ -15,13 +16,12 @@ import ./plan_csv
 import ./plan_sheets { PlanReport }
 import ./plans { Plan }
 import ./scales { Scale }
-import ./sheets { Report }
 import ./text_files
 import ./timeline { ticks_per_nano }
 
 // No sheet or plan is written once any input has turned out to be unreadable or wrong.
-claim before Report.write(_, _) { is_all_input_good() }
-claim before PlanReport.write_sheets(_, _) { is_all_input_good() }
+claim before CheckReport.write(_, _) { is_all_input_good() }
+claim before PlanReport.write(_, _) { is_all_input_good() }
 claim before plan_csv.write(_, _, _) { is_all_input_good() }
 
 spec fn is_all_input_good() -> Bool {
@@ -147,17 +147,18 @@ fn read_contacts(
 
 fn check(files: [cli.File], definitions: Network, leaps: LeapTable) -> Outcome {
   // What's judged is every file's contacts, each with its own antenna's turnaround.
-  claim before Report.write(report, _) {
+  claim before CheckReport.write(report, _) {
     were_each_parsed(files)
       and is_permutation(report.schedule.contacts, parsed_contacts())
       and every contact in report.schedule.contacts { contact.belongs_to(definitions) }
   }
 
   // No sheet comes from a file that stops in the middle of a line.
-  claim before Report.write(_, _) { are_last_lines_whole() }
+  claim before CheckReport.write(_, _) { are_last_lines_whole() }
 
   schedule = Schedule.of(read_contacts(files, definitions, leaps, :checking))
-  io.with_stdout(add => Report { schedule, definitions, leaps }.write(add))
+  report = CheckReport { schedule, layout: Layout { definitions, leaps } }
+  io.with_stdout(add => report.write(add))
   if schedule.conflicts.is_empty() { :clear } else { :conflicts }
 }
 
@@ -182,7 +183,7 @@ fn make_plan(
   }
 
   // That plan is the one that's printed.
-  claim before PlanReport.write_sheets(shown, _) { was_made(shown.plan) }
+  claim before PlanReport.write(shown, _) { was_made(shown.plan) }
   claim before plan_csv.write(shown, _, _) { was_made(shown) }
 
   nanos = parse_length(planning.min) catch invalid { fail bad_input("--min: {invalid.message}") }
@@ -200,7 +201,7 @@ fn make_plan(
     io.with_stdout(add => plan_csv.write(plan, layout, add))
     io.print_error(report.summary())
   } else {
-    io.with_stdout(add => report.write_sheets(add))
+    io.with_stdout(add => report.write(add))
   }
 
   if plan.keeps_all() { :clear } else { :conflicts }

@@ -30,7 +30,7 @@ spec fn was_explained(plan: Plan, turn: Int, rivals: [List<Int>]) -> Bool {
 }
 
 // Passes `add` the sheets, in the order of the network's stations, and then a summary.
-pub fn PlanReport.write_sheets<E>(self, add: fn([u8]) fails E) {
+pub fn PlanReport.write<E>(self, add: fn([u8]) fails E) {
   // Every contact gets a row, and the lines that say what it asked for and what was in its way.
   claim if succeeds {
     any Plan.rivals(_) returned listed {
@@ -158,7 +158,6 @@ fn PlanReport.describe_conflict(self, turn: Int, rival_turn: Int) -> Text {
   @layout.describe_conflict(@plan.placements[turn].asked, rival)
 }
 
-// It has no line break at its end.
 pub fn PlanReport.summary(self) -> Text {
   all = @plan.placements
   totals = [
@@ -168,10 +167,6 @@ pub fn PlanReport.summary(self) -> Text {
     "{all.count(placement => placement.decision is :dropped).with_commas()} dropped",
   ]
 
-  var text = "{totals.join(", ")}."
-  if all.any(placement => @layout.is_provisional(placement.asked)) {
-    text.add("\n{@layout.warning()}")
-  }
-
-  text
+  is_provisional = all.any(placement => @layout.is_provisional(placement.asked))
+  @layout.summary(totals, is_provisional)
 }

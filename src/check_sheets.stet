@@ -2,10 +2,8 @@
 import ./conflicts { Conflict, Schedule, trouble_between }
 import ./contacts { Contact }
 import ./layout { Layout }
-import ./leaps { LeapTable }
-import ./network { Network }
 
-pub data Report { schedule: read Schedule, definitions: read Network, leaps: read LeapTable }
+pub data CheckReport { schedule: read Schedule, layout: Layout }
 
 spec fn are_rivals(conflicts: [Conflict], a: Int, b: Int) -> Bool {
   any conflict in conflicts {
@@ -15,27 +13,32 @@ spec fn are_rivals(conflicts: [Conflict], a: Int, b: Int) -> Bool {
 }
 
 spec fn has_row(contact: Int) -> Bool {
-  any Report.row(_, at, _) returned _ { at == contact }
+  any CheckReport.row(_, at, _) returned _ { at == contact }
 }
 
 spec fn was_described(contact: Int, rival: Int) -> Bool {
-  any Report.describe_conflict(_, at, rival_at) returned _ { at == contact and rival_at == rival }
+  any CheckReport.describe_conflict(_, at, rival_at) returned _ {
+    at == contact and rival_at == rival
+  }
 }
 
 // Passes `add` the sheets, in the order of the network's stations, and then a summary.
-pub fn Report.write<E>(self, add: fn([u8]) fails E) {
+pub fn CheckReport.write<E>(self, add: fn([u8]) fails E) {
   // Every contact gets a row, which says "ok" exactly when it has no conflict.
   claim if succeeds {
     every at in 0..@schedule.contacts.size { has_row(at) }
   }
 
-  claim before Report.row(_, at, is_clear) {
+  claim before CheckReport.row(_, at, is_clear) {
     is_clear
       == not any conflict in @schedule.conflicts { conflict.earlier == at or conflict.later == at }
   }
 
   // Every conflict is described for both of its contacts, and no other is.
-  claim before Report.describe_conflict(_, at, rival) { are_rivals(@schedule.conflicts, at, rival) }
+  claim before CheckReport.describe_conflict(_, at, rival) {
+    are_rivals(@schedule.conflicts, at, rival)
+  }
+
   claim if succeeds {
     every conflict in @schedule.conflicts {
       was_described(conflict.earlier, conflict.later)
@@ -59,16 +62,16 @@ pub fn Report.write<E>(self, add: fn([u8]) fails E) {
       if contact.station == station { positions.has(at) }
     }
 
-    add("{@layout().title(station)}\n")
+    add("{@layout.title(station)}\n")
     @write_table(positions, rivals, add)
     add("\n")
   }
 
-  add(@summary())
+  add("{@summary()}\n")
 }
 
 // Writes a row for the contact at each position, with its conflicts under it.
-fn Report.write_table<E>(self, positions: [Int], rivals: [List<Int>], add: fn([u8]) fails E) {
+fn CheckReport.write_table<E>(self, positions: [Int], rivals: [List<Int>], add: fn([u8]) fails E) {
   claim if succeeds {
     every at in positions { has_row(at) }
   }
@@ -122,12 +125,12 @@ spec fn are_grouped(groups: [List<Int>], contacts: [Contact], count: Int) -> Boo
 }
 
 // For each station, the positions of its contacts, earliest first.
-fn Report.contacts_by_station(self) -> List<List<Int>> {
-  claim result.size == @definitions.stations.size
+fn CheckReport.contacts_by_station(self) -> List<List<Int>> {
+  claim result.size == @layout.definitions.stations.size
   claim every contact in @schedule.contacts { contact.station < result.size }
   claim are_grouped(result, @schedule.contacts, @schedule.contacts.size)
 
-  var groups = List.filled(@definitions.stations.size, List<Int>())
+  var groups = List.filled(@layout.definitions.stations.size, List<Int>())
   for at, contact in @schedule.contacts {
     invariant are_grouped(groups, @schedule.contacts, at)
 
@@ -143,27 +146,25 @@ fn Report.contacts_by_station(self) -> List<List<Int>> {
   groups
 }
 
-fn Report.layout(self) -> Layout { Layout { definitions: @definitions, leaps: @leaps } }
-
-fn Report.row(self, at: Int, is_clear: Bool) -> List<Text> {
+fn CheckReport.row(self, at: Int, is_clear: Bool) -> List<Text> {
   // The times are the contact's, in its own station's scale.
   claim @schedule.contacts.get(at) is some(shown) and {
-    own = @definitions.stations.value_at(shown.station)
-    result[0] == own.show(shown.start, own, @leaps)
-      and result[1] == own.show(shown.end, own, @leaps)
+    own = @layout.definitions.stations.value_at(shown.station)
+    result[0] == own.show(shown.start, own, @layout.leaps)
+      and result[1] == own.show(shown.end, own, @layout.leaps)
   }
 
   claim (result[5] == "ok") == is_clear
 
-  @layout().row(@schedule.contacts[at], if is_clear { "ok" } else { "CONFLICT" })
+  @layout.row(@schedule.contacts[at], if is_clear { "ok" } else { "CONFLICT" })
 }
 
 // Describes a conflict for the station that has the contact at `at`.
-fn Report.describe_conflict(self, at: Int, rival_at: Int) -> Text {
-  @layout().describe_conflict(@schedule.contacts[at], @schedule.contacts[rival_at])
+fn CheckReport.describe_conflict(self, at: Int, rival_at: Int) -> Text {
+  @layout.describe_conflict(@schedule.contacts[at], @schedule.contacts[rival_at])
 }
 
-fn Report.summary(self) -> Text {
+fn CheckReport.summary(self) -> Text {
   all = @schedule.contacts
   overlaps = @schedule.conflicts.count(conflict => {
     trouble_between(all[conflict.earlier], all[conflict.later]) is :overlap(_)
@@ -176,7 +177,6 @@ fn Report.summary(self) -> Text {
     short.with_noun("short turnaround", "short turnarounds"),
   ]
 
-  var text = "{totals.join(", ")}.\n"
-  if all.any(contact => @layout().is_provisional(contact)) { text.add("{@layout().warning()}\n") }
-  text
+  is_provisional = all.any(contact => @layout.is_provisional(contact))
+  @layout.summary(totals, is_provisional)
 }

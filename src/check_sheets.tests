@@ -7,7 +7,8 @@ fn sheets_for(rows: [Str]) -> List<Text> {
   text = "{header}{rows.join("\n")}\n"
   schedule = Schedule.of(contacts.parse(text, definitions, leaps, :checking, 0))
   var output = List<u8>()
-  Report { schedule, definitions, leaps }.write(bytes => output.extend(bytes))
+  report = CheckReport { schedule, layout: Layout { definitions, leaps } }
+  report.write(bytes => output.extend(bytes))
   without_spacing(output.utf8_lossy())
 }
 
