@@ -2,6 +2,7 @@
 import ./conflicts { Conflict, Schedule, trouble_between }
 import ./contacts { Contact }
 import ./layout { Layout }
+import ./sheets
 
 pub data CheckReport { schedule: read Schedule, layout: Layout }
 
@@ -51,48 +52,22 @@ pub fn CheckReport.write<E>(self, add: fn([u8]) fails E) {
     rivals[conflict.earlier].has(conflict.later) and rivals[conflict.later].has(conflict.earlier)
   }
 
-  for station, positions in @contacts_by_station() {
-    invariant every at, contact in @schedule.contacts {
-      if contact.station < station {
-        has_row(at) and every rival in rivals[at] { was_described(at, rival) }
-      }
-    }
+  // Rows that start together keep the schedule's order, which is by antenna and then by input.
+  sheets.write(
+    @layout,
+    stations: @schedule.contacts.map(contact => contact.station),
+    sort_key: at => @schedule.contacts[at].start,
+    row: at => @row(at, rivals[at].is_empty()),
+    notes: at => @notes(at, rivals[at]),
+    add: add,
+  )
 
-    prove every at, contact in @schedule.contacts {
-      if contact.station == station { positions.has(at) }
-    }
-
-    add("{@layout.title(station)}\n")
-    @write_table(positions, rivals, add)
-    add("\n")
+  prove every sheets.make_row(at, _) returned _ { has_row(at) }
+  prove every sheets.write_notes(at, _, _) returned _ {
+    0 <= at < rivals.size and every rival in rivals[at] { was_described(at, rival) }
   }
 
   add("{@summary()}\n")
-}
-
-// Writes a row for the contact at each position, with its conflicts under it.
-fn CheckReport.write_table<E>(self, positions: [Int], rivals: [List<Int>], add: fn([u8]) fails E) {
-  claim if succeeds {
-    every at in positions { has_row(at) }
-  }
-
-  claim if succeeds {
-    every at in positions {
-      0 <= at < rivals.size and every rival in rivals[at] { was_described(at, rival) }
-    }
-  }
-
-  aligned = layout.align(positions.map(at => @row(at, rivals[at].is_empty())))
-  lines = aligned.lines()
-  add("  {lines[0]}\n")
-  for index, at in positions {
-    invariant every done in positions[..index] {
-      0 <= done < rivals.size and every rival in rivals[done] { was_described(done, rival) }
-    }
-
-    add("  {lines[index + 1]}\n")
-    for rival in rivals[at] { add("      {@describe_conflict(at, rival)}\n") }
-  }
 }
 
 // For each contact, the positions of those that it conflicts with, earliest first.
@@ -113,39 +88,6 @@ fn rivals_by_contact(schedule: Schedule) -> List<List<Int>> {
   rivals
 }
 
-// Each of the first `count` contacts is in its own station's group once, and nothing else is in
-// any.
-spec fn are_grouped(groups: [List<Int>], contacts: [Contact], count: Int) -> Bool {
-  every station, group in groups {
-    every at: Int {
-      is_own = 0 <= at < min(count, contacts.size) and contacts[at].station == station
-      group.count_of(at) == if is_own { 1 } else { 0 }
-    }
-  }
-}
-
-// For each station, the positions of its contacts, earliest first.
-fn CheckReport.contacts_by_station(self) -> List<List<Int>> {
-  claim result.size == @layout.definitions.stations.size
-  claim every contact in @schedule.contacts { contact.station < result.size }
-  claim are_grouped(result, @schedule.contacts, @schedule.contacts.size)
-
-  var groups = List.filled(@layout.definitions.stations.size, List<Int>())
-  for at, contact in @schedule.contacts {
-    invariant are_grouped(groups, @schedule.contacts, at)
-
-    groups[contact.station].push(at)
-  }
-
-  for edit group in groups {
-    invariant are_grouped(groups, @schedule.contacts, @schedule.contacts.size)
-
-    group.sort_by(at => @schedule.contacts[at].start)
-  }
-
-  groups
-}
-
 fn CheckReport.row(self, at: Int, is_clear: Bool) -> List<Text> {
   // The times are the contact's, in its own station's scale.
   claim @schedule.contacts.get(at) is some(shown) and {
@@ -157,6 +99,12 @@ fn CheckReport.row(self, at: Int, is_clear: Bool) -> List<Text> {
   claim (result[5] == "ok") == is_clear
 
   @layout.row(@schedule.contacts[at], if is_clear { "ok" } else { "CONFLICT" })
+}
+
+fn CheckReport.notes(self, at: Int, rivals: [Int]) -> List<Text> {
+  claim every rival in rivals { was_described(at, rival) }
+
+  rivals.map(rival => @describe_conflict(at, rival))
 }
 
 // Describes a conflict for the station that has the contact at `at`.

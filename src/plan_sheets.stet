@@ -1,6 +1,8 @@
 // Writes the sheets that `plan` prints, with what became of each contact and why.
 import ./layout { Layout }
 import ./plans { Decision, Placement, Plan }
+import ./sheets
+import ./timeline { Instant }
 
 pub data PlanReport { plan: read Plan, layout: Layout }
 
@@ -49,85 +51,25 @@ pub fn PlanReport.write<E>(self, add: fn([u8]) fails E) {
   }
 
   rivals = @plan.rivals()
-  for station, turns in @turns_by_station() {
-    invariant every turn, placement in @plan.placements {
-      if placement.asked.station < station { has_row(turn) and was_explained(@plan, turn, rivals) }
-    }
+  sheets.write(
+    @layout,
+    stations: @plan.placements.map(placement => placement.asked.station),
+    sort_key: turn => sort_key(@plan.placements[turn]),
+    row: turn => @row(turn),
+    notes: turn => @notes(turn, rivals),
+    add: add,
+  )
 
-    prove every turn, placement in @plan.placements {
-      if placement.asked.station == station { turns.has(turn) }
-    }
-
-    add("{@layout.title(station)}\n")
-    @write_table(turns, rivals, add)
-    add("\n")
-  }
+  prove every sheets.make_row(turn, _) returned _ { has_row(turn) }
+  prove every sheets.write_notes(turn, _, _) returned _ { was_explained(@plan, turn, rivals) }
 
   add("{@summary()}\n")
 }
 
-// Writes a row for the contact that was placed at each turn, with the reasons for it underneath.
-fn PlanReport.write_table<E>(self, turns: [Int], rivals: [List<Int>], add: fn([u8]) fails E) {
-  claim if succeeds {
-    every turn in turns { has_row(turn) }
-  }
-
-  claim if succeeds {
-    every turn in turns { was_explained(@plan, turn, rivals) }
-  }
-
-  aligned = layout.align(turns.map(turn => @row(turn)))
-  lines = aligned.lines()
-  add("  {lines[0]}\n")
-  for index, turn in turns {
-    invariant every done in turns[..index] { was_explained(@plan, done, rivals) }
-
-    add("  {lines[index + 1]}\n")
-    @explain(turn, rivals, add)
-  }
-}
-
-fn PlanReport.explain<E>(self, turn: Int, rivals: [List<Int>], add: fn([u8]) fails E) {
-  claim if succeeds { was_explained(@plan, turn, rivals) }
-
-  if @plan.placements[turn].decision is :trimmed(_) { add("      {@describe_request(turn)}\n") }
-  for rival in rivals[turn] { add("      {@describe_conflict(turn, rival)}\n") }
-}
-
-// Each of the first `count` turns is in its own station's group once, and nothing else is in any.
-spec fn are_grouped(groups: [List<Int>], placements: [Placement], count: Int) -> Bool {
-  every station, group in groups {
-    every turn: Int {
-      is_own = 0 <= turn < min(count, placements.size) and placements[turn].asked.station == station
-      group.count_of(turn) == if is_own { 1 } else { 0 }
-    }
-  }
-}
-
-// For each station, the turns of its contacts, by the start shown, the antenna and the input's
-// order.
-fn PlanReport.turns_by_station(self) -> List<List<Int>> {
-  claim every placement in @plan.placements { placement.asked.station < result.size }
-  claim are_grouped(result, @plan.placements, @plan.placements.size)
-
-  var groups = List.filled(@layout.definitions.stations.size, List<Int>())
-  for turn, placement in @plan.placements {
-    invariant are_grouped(groups, @plan.placements, turn)
-
-    groups[placement.asked.station].push(turn)
-  }
-
-  for edit group in groups {
-    invariant are_grouped(groups, @plan.placements, @plan.placements.size)
-
-    group.sort_by(turn => {
-      placement = @plan.placements[turn]
-      start = placement.time()?.start else placement.asked.start
-      (start, placement.asked.antenna, placement.position)
-    })
-  }
-
-  groups
+// Rows go by the start that's shown, then by the antenna, and then in input order.
+fn sort_key(placement: Placement) -> (Instant, Size, Int) {
+  start = placement.time()?.start else placement.asked.start
+  (start, placement.asked.antenna, placement.position)
 }
 
 fn PlanReport.row(self, turn: Int) -> List<Text> {
@@ -146,6 +88,15 @@ fn PlanReport.row(self, turn: Int) -> List<Text> {
 
   placement = @plan.placements[turn]
   @layout.row(placement.planned() else placement.asked, status(placement.decision))
+}
+
+fn PlanReport.notes(self, turn: Int, rivals: [List<Int>]) -> List<Text> {
+  claim was_explained(@plan, turn, rivals)
+
+  var notes = List<Text>()
+  if @plan.placements[turn].decision is :trimmed(_) { notes.push(@describe_request(turn)) }
+  for rival in rivals[turn] { notes.push(@describe_conflict(turn, rival)) }
+  notes
 }
 
 fn PlanReport.describe_request(self, turn: Int) -> Text {
