@@ -7,8 +7,10 @@ import ./network { Network, Turnaround, is_printable }
 import ./text_files { cut_short }
 import ./timeline { Instant }
 
-// 1 is first.
-pub type Rank = u8 where 1 <= it <= 99
+pub const first_rank = 1
+pub const last_rank = 99
+
+pub type Rank = u8 where first_rank <= it <= last_rank
 
 // A locked contact is already in its satellite's command queue, so its times can't change.
 pub type Priority = locked | ranked(Rank)

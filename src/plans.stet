@@ -1,9 +1,10 @@
 // Settles the conflicts between contacts, by placing them one at a time.
 import ./bookings { Booking, Bookings }
 import ./conflicts { Conflict, are_too_close }
-import ./contacts { Contact, Priority }
+import ./contacts { Contact }
 import ./leaps { LeapTable }
 import ./network { Network }
+import ./precedence { comes_before, placing_order }
 import ./stretches { Stretch }
 import ./timebases { Timebase }
 
@@ -101,24 +102,6 @@ spec fn are_clear(placements: [Placement]) -> Bool {
   }
 }
 
-spec fn outranks(priority: Priority?, other: Priority?) -> Bool {
-  match priority {
-    some(:locked) => other is not some(:locked)
-    some(:ranked(first)) => other is none or (other is some(:ranked(second)) and first < second)
-    none => false
-  }
-}
-
-spec fn comes_before(contacts: [Contact], a: Int, b: Int) -> Bool {
-  0 <= a < contacts.size and 0 <= b < contacts.size and {
-    if contacts[a].priority != contacts[b].priority {
-      outranks(contacts[a].priority, contacts[b].priority)
-    } else {
-      contacts[a].start < contacts[b].start or (contacts[a].start == contacts[b].start and a < b)
-    }
-  }
-}
-
 // Both contacts are locked, and they have what `check` would call a conflict.
 spec fn locks_conflict(contacts: [Contact], earlier: Int, later: Int) -> Bool {
   comes_before(contacts, earlier, later)
@@ -203,28 +186,6 @@ pub fn Plan.of(
   }
 
   Plan { placements }
-}
-
-// The lowest is placed first.
-fn tier(priority: Priority?) -> u8 {
-  match priority {
-    some(:locked) => 0
-    some(:ranked(rank)) => rank
-    none => 100
-  }
-}
-
-// The contacts' positions, by priority, then by true start, then in input order.
-fn placing_order(contacts: [Contact]) -> List<Int> {
-  claim result.size == contacts.size
-  claim every position in 0..contacts.size { result.has(position) }
-  claim every j in 0..result.size {
-    every i in 0..j { comes_before(contacts, result[i], result[j]) }
-  }
-
-  var positions = List.filled_by(contacts.size, position => position)
-  positions.sort_by(at => (tier(contacts[at].priority), contacts[at].start, at))
-  positions
 }
 
 // One conflict for each locked contact that's too close to any locked one before it in the order.
