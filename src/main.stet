@@ -191,9 +191,9 @@ fn make_plan(
   shortest = i128(nanos) * ticks_per_nano
   requests = read_contacts(files, definitions, leaps, :planning)
   layout = Layout { definitions, leaps }
-  plan = Plan.of(requests, shortest, definitions, leaps) catch locked {
-    messages = locked.conflicts.map(conflict => describe_locked(conflict, requests, files, layout))
-    fail BadInput { messages }
+  plan = Plan.of(requests, shortest, definitions, leaps) catch unplannable {
+    names = files.map(file => "{file.text()}")
+    fail BadInput { messages: unplannable.describe(requests, names, layout) }
   }
 
   report = PlanReport { plan, layout }
@@ -205,17 +205,6 @@ fn make_plan(
   }
 
   if plan.keeps_all() { :clear } else { :conflicts }
-}
-
-fn describe_locked(conflict: Conflict, all: [Contact], files: [cli.File], layout: Layout) -> Text {
-  contact = all[conflict.later]
-  rival = all[conflict.earlier]
-  "{file_and_line(contact, files)}: {contact.satellite} is locked, but conflicts with the locked "
-    + "contact at {file_and_line(rival, files)}: {layout.describe_conflict(contact, rival)}"
-}
-
-fn file_and_line(contact: Contact, files: [cli.File]) -> Text {
-  "{files[contact.origin.file].text()}:{contact.origin.line}"
 }
 
 fn find_scale(definitions: Network, name: Str) -> Scale {

@@ -1,8 +1,9 @@
 // Settles the conflicts between contacts, by placing them one at a time.
 import ./bookings { Booking, Bookings }
-import ./conflicts { Conflict, are_too_close }
+import ./conflicts { are_too_close }
 import ./contacts { Contact }
 import ./leaps { LeapTable }
+import ./locks { Unplannable, are_locked_too_close }
 import ./network { Network }
 import ./precedence { comes_before, placing_order }
 import ./stretches { Stretch }
@@ -102,14 +103,6 @@ spec fn are_clear(placements: [Placement]) -> Bool {
   }
 }
 
-// Both contacts are locked, and they have what `check` would call a conflict.
-spec fn locks_conflict(contacts: [Contact], earlier: Int, later: Int) -> Bool {
-  comes_before(contacts, earlier, later)
-    and contacts[earlier].priority is some(:locked)
-    and contacts[later].priority is some(:locked)
-    and are_too_close(contacts[later], contacts[earlier])
-}
-
 // What's booked is just the time that these placements give out.
 spec fn are_booked(placed: [Placement], booked: Bookings) -> Bool {
   placed.size <= Size.largest() and every booking: Booking {
@@ -129,10 +122,6 @@ pub type Plan { pub readonly placements: List<Placement> }
     if placement.asked.priority is some(:locked) { placement.decision is :kept }
   }
 
-// Some locked contacts conflict, so no plan could both keep them and be clear. Each conflict has
-// two positions in the input.
-pub data LocksConflict { conflicts: List<Conflict> }
-
 // No contact is trimmed to less than `shortest` ticks.
 pub fn Plan.of(
   contacts: [Contact],
@@ -141,7 +130,7 @@ pub fn Plan.of(
   leaps: LeapTable,
 ) -> Plan {
   claim fails == any later in 0..contacts.size {
-    any earlier in 0..contacts.size { locks_conflict(contacts, earlier, later) }
+    any earlier in 0..contacts.size { are_locked_too_close(contacts, earlier, later) }
   }
 
   // Each contact is placed once, in order, with the times that it asked for.
@@ -167,8 +156,8 @@ pub fn Plan.of(
   claim if succeeds { are_fair(result.placements, shortest, definitions, leaps) }
 
   order = placing_order(contacts)
-  unsettled = locked_conflicts(contacts, order)
-  if not unsettled.is_empty() { fail LocksConflict { conflicts: unsettled } }
+  unsettled = locks.find_conflicts(contacts, order)
+  if not unsettled.is_empty() { fail Unplannable { conflicts: unsettled } }
 
   var placements = List<Placement>(), booked = Bookings.new()
   for turn, position in order {
@@ -186,61 +175,6 @@ pub fn Plan.of(
   }
 
   Plan { placements }
-}
-
-// One conflict for each locked contact that's too close to any locked one before it in the order.
-// That names them all, without listing every pair.
-fn locked_conflicts(contacts: [Contact], order: [Int]) -> List<Conflict> {
-  proved require every position in 0..contacts.size { order.has(position) }
-  proved require every j in 0..order.size {
-    every i in 0..j { comes_before(contacts, order[i], order[j]) }
-  }
-
-  claim every conflict in result { locks_conflict(contacts, conflict.earlier, conflict.later) }
-  claim every later in 0..contacts.size {
-    every earlier in 0..contacts.size {
-      if locks_conflict(contacts, earlier, later) {
-        any conflict in result { conflict.later == later }
-      }
-    }
-  }
-
-  var found = List<Conflict>()
-  var last_to_end = Map<Size, Int>()  // for each antenna, among its locked contacts so far
-  for turn, later in order {
-    invariant every conflict in found { locks_conflict(contacts, conflict.earlier, conflict.later) }
-    invariant every antenna, last in last_to_end {
-      order[..turn].has(last) and contacts[last].antenna == antenna
-    }
-
-    // No contact so far ends after its antenna's entry, so that's the only one to compare with.
-    invariant every i in 0..turn {
-      done = contacts[order[i]]
-      done.is_locked()
-        and last_to_end.get(done.antenna) is some(last)
-        and done.end <= contacts[last].end
-    }
-
-    invariant every j in 0..turn {
-      every i in 0..j {
-        if locks_conflict(contacts, order[i], order[j]) {
-          any conflict in found { conflict.later == order[j] }
-        }
-      }
-    }
-
-    contact = contacts[later]
-    if not contact.is_locked() { break }
-    if last_to_end.get(contact.antenna) is some(earlier) {
-      end = contacts[earlier].end
-      if contact.start < end + contact.turnaround { found.push(Conflict { earlier, later }) }
-      if contact.end <= end { continue }
-    }
-
-    last_to_end[contact.antenna] = later
-  }
-
-  found
 }
 
 fn decide(

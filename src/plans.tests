@@ -102,8 +102,8 @@ test "locked contacts are placed ahead of priority 1, and kept however short" {
 
 // The positions of the locked contacts that prevent a plan.
 fn refused_pairs(rows: [Str]) -> List<(Int, Int)> {
-  _ = plan_of(rows) catch LocksConflict(locked) {
-    return locked.conflicts.map(conflict => (conflict.earlier, conflict.later))
+  _ = plan_of(rows) catch Unplannable(unplannable) {
+    return unplannable.conflicts.map(conflict => (conflict.earlier, conflict.later))
   }
 
   []
