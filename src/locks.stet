@@ -80,12 +80,7 @@ pub fn find_conflicts(contacts: [Contact], order: [Int]) -> List<Conflict> {
 }
 
 // A message for each conflict. `files` has the names that the contacts' origins refer to.
-pub fn Unplannable.describe(
-  self,
-  contacts: [Contact],
-  files: [Text],
-  layout: Layout,
-) -> List<Text> {
+pub fn Unplannable.describe(self, contacts: [Contact], files: [Str], layout: Layout) -> List<Text> {
   @conflicts.map(conflict => {
     contact = contacts[conflict.later]
     rival = contacts[conflict.earlier]
@@ -95,4 +90,4 @@ pub fn Unplannable.describe(
   })
 }
 
-fn file_and_line(origin: Origin, files: [Text]) -> Text { "{files[origin.file]}:{origin.line}" }
+fn file_and_line(origin: Origin, files: [Str]) -> Text { "{files[origin.file]}:{origin.line}" }

@@ -162,6 +162,21 @@ fn check(files: [cli.File], definitions: Network, leaps: LeapTable) -> Outcome {
   if schedule.conflicts.is_empty() { :clear } else { :conflicts }
 }
 
+// Reads the value of --min, in ticks.
+fn parse_shortest(text: Str) -> i128 {
+  nanos = parse_length(text) catch invalid { fail bad_input("--min: {invalid.message}") }
+  i128(nanos) * ticks_per_nano
+}
+
+fn print_plan(report: PlanReport, as_csv: Bool) {
+  if as_csv {
+    io.with_stdout(add => plan_csv.write(report.plan, report.layout, add))
+    io.print_error(report.summary())
+  } else {
+    io.with_stdout(add => report.write(add))
+  }
+}
+
 spec fn was_made(plan: Plan) -> Bool {
   any Plan.of(_, _, _, _) returned made { made.placements == plan.placements }
 }
@@ -186,24 +201,15 @@ fn make_plan(
   claim before PlanReport.write(shown, _) { was_made(shown.plan) }
   claim before plan_csv.write(shown, _, _) { was_made(shown) }
 
-  nanos = parse_length(planning.min) catch invalid { fail bad_input("--min: {invalid.message}") }
-
-  shortest = i128(nanos) * ticks_per_nano
+  shortest = parse_shortest(planning.min)
   requests = read_contacts(files, definitions, leaps, :planning)
   layout = Layout { definitions, leaps }
   plan = Plan.of(requests, shortest, definitions, leaps) catch unplannable {
-    names = files.map(file => "{file.text()}")
+    names = files.map(file => file.text())
     fail BadInput { messages: unplannable.describe(requests, names, layout) }
   }
 
-  report = PlanReport { plan, layout }
-  if planning.csv {
-    io.with_stdout(add => plan_csv.write(plan, layout, add))
-    io.print_error(report.summary())
-  } else {
-    io.with_stdout(add => report.write(add))
-  }
-
+  print_plan(PlanReport { plan, layout }, as_csv: planning.csv)
   if plan.keeps_all() { :clear } else { :conflicts }
 }
 
