@@ -27,13 +27,7 @@ None.
    is 2.
 
 ## Other rules
-- Antennas are shared. They're declared once for the whole network, and any station may book any.
-- No time is rounded. One that needs more than nine decimals is written with the rest as a fraction of
-  a nanosecond.
-- A smear is linear, and lasts a whole number of hours from 1 to 24.
-- Week numbers don't roll over. A station that sends GPS weeks modulo 1,024 needs a scale whose epoch
-  is the latest rollover.
-- There's no limit on the size of the input.
+- A smear lasts a whole number of hours from 1 to 24.
 - A contact holds its antenna until just before its end, which has to be after its start. Contacts
   that touch don't overlap, and a gap of exactly the turnaround is enough.
 - `check` shows each conflicting pair under both contacts, and counts it once. A repeated row overlaps
@@ -43,20 +37,18 @@ None.
   antennas, and then of the input.
 - Elapsed times are true seconds. One that has more than nine decimals is cut short and ends in `...`,
   but conflicts are judged on its exact value.
-- From the instant of the table's expiry, civil and smeared times are provisional, and so is any time
-  that's converted from one. They assume that there are no more leap seconds. They don't change the
-  exit code, and today's date plays no part.
+- Provisional times assume that there are no more leap seconds. They don't change the exit code, and
+  today's date plays no part.
 - An atomic station's own times are never provisional, though its neighbor at an antenna may be. The
   summary warns whenever any contact is.
-- A time may be given with ` (provisional)` after it, which is ignored, since a time that's given in
-  an atomic scale is an exact instant. So it has no mark if it's converted on to another atomic scale.
 - A date and time may have a space in place of the `T`, and may end in `Z` if its scale has no offset.
   Any other zone is refused. There's no daylight saving time.
 - A time before an atomic scale's epoch is negative, as in `-0.25`, or in weeks `-1:604799.75`.
 - In every scale, a time is refused if it's before the table's first entry, or after the year 9998 in
   TAI, since it couldn't be shown on every sheet.
-- A fraction of a nanosecond is refused, and not rounded, unless it falls on a tick of the timeline.
-  There are 19,275,223,968,000 ticks in a nanosecond, and every time that's printed falls on one.
+- No time is rounded. One that needs more than nine decimals is written with the rest as a fraction of
+  a nanosecond. Such a fraction is refused unless it falls on a tick of the timeline. There are
+  19,275,223,968,000 ticks in a nanosecond, and every time that's printed falls on one.
 - A length in the network file is refused if any of its numbers isn't a whole number of nanoseconds.
 - An epoch that's given in UTC has to be within the table, and before its expiry.
 - A leap table needs an expiry. That and its entries have to be at midnights from 1972 to 9998. The
@@ -65,7 +57,7 @@ None.
 - A table that expires on 1 January or 1 July with no entry for that day is reported at its `#@` line,
   and only if it's otherwise good, including its hash. The entry may be its first.
 - A leap table with a `#$` line is taken to be a published one, and needs a `#h` line. Any table with a
-  `#h` line has to match that hash. One with no hash is taken on trust.
+  `#h` line has to match that hash.
 - In a CSV file, the header's case, other columns and the spaces around a cell are ignored. But no
   two columns may have the same name, and a quoted cell can't have spaces outside its quotes. Every bad
   row is reported, unless the CSV itself is broken, as by a row with too few cells or a cell that spans
@@ -79,12 +71,11 @@ None.
 - In a contacts file, a line that isn't UTF-8 counts as broken CSV: it's reported after the bad rows
   before it, and ends that file's rows. In a network file or a leap table, the first such line is
   reported in place of any other mistake.
-- A priority may have leading zeros, but no sign. A row with a bad priority and another mistake is
-  reported for the other.
-- A row with `locked` in an ignored column and another mistake, even a bad priority, is reported for the
-  other. Any Unicode space around that `locked` is left out, including a no-break one.
-- Locked contacts conflict by `check`'s rule, so a short turnaround counts, and so does a repeated row.
-  That's looked for only once the rest of the input is good.
+- A priority may have leading zeros, but no sign.
+- Any Unicode space around `locked` in an ignored column is left out, including a no-break one.
+- A row is reported for just one mistake. A bad priority counts only if the rest of the contact is good,
+  and `locked` in an ignored column only if the priority is good too.
+- Conflicts between locked contacts are looked for only once the rest of the input is good.
 - A locked contact gets one message if it conflicts with any that's before it, by true start and then
   input order. The message names the one of those that ends last, or the first if they tie. Messages
   are in that order too. So every locked contact that has such a conflict is named, but not every pair.
