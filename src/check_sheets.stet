@@ -1,6 +1,5 @@
 // Writes the sheets that `check` prints, with every conflict under both of its contacts.
 import ./conflicts { Conflict, Schedule, trouble_between }
-import ./contacts { Contact }
 import ./layout { Layout }
 import ./sheets
 
@@ -33,6 +32,11 @@ pub fn CheckReport.write<E>(self, add: fn([u8]) fails E) {
   claim before CheckReport.row(_, at, is_clear) {
     is_clear
       == not any conflict in @schedule.conflicts { conflict.earlier == at or conflict.later == at }
+  }
+
+  // Each contact is grouped under its own station.
+  claim before sheets.write(stations: given) {
+    given == @schedule.contacts.map(contact => contact.station)
   }
 
   // Every conflict is described for both of its contacts, and no other is.

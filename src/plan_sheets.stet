@@ -44,6 +44,11 @@ pub fn PlanReport.write<E>(self, add: fn([u8]) fails E) {
     }
   }
 
+  // Each contact is grouped under its own station.
+  claim before sheets.write(stations: given) {
+    given == @plan.placements.map(placement => placement.asked.station)
+  }
+
   // No conflict is described but with the planned time of a contact that was placed earlier.
   claim before PlanReport.describe_conflict(_, turn, rival) {
     0 <= rival < turn < @plan.placements.size
