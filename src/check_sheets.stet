@@ -67,8 +67,11 @@ pub fn CheckReport.write<E>(self, add: fn([u8]) fails E) {
   )
 
   prove every sheets.make_row(at, _) returned _ { has_row(at) }
-  prove every sheets.write_notes(at, _, _) returned _ {
-    0 <= at < rivals.size and every rival in rivals[at] { was_described(at, rival) }
+  prove every conflict in @schedule.conflicts {
+    every sheets.write_notes(at, _, _) returned _ {
+      (at != conflict.earlier or was_described(conflict.earlier, conflict.later))
+        and (at != conflict.later or was_described(conflict.later, conflict.earlier))
+    }
   }
 
   add("{@summary()}\n")

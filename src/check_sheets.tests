@@ -1,5 +1,5 @@
-import ./samples { header, published_leaps, sample_network, without_spacing }
 import ./contacts
+import ./samples { header, published_leaps, sample_network, without_spacing }
 
 // The lines that are printed for these contacts, with each run of spaces as one.
 fn sheets_for(rows: [Str]) -> List<Text> {

@@ -13,7 +13,7 @@ pub type Columns {
   start: Int,
   end: Int,
   priority: Int? = none,
-  barred_to_locks: List<Int> = [],
+  barred_to_locks: List<Int> = [],  // the columns that are ignored, if it's for a plan
 }
 
 // The cells that make a contact, trimmed. `priority` is empty if no such column is read.

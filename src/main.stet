@@ -5,7 +5,7 @@ import system
 import time
 import ./check_sheets { CheckReport }
 import ./columns { Purpose }
-import ./conflicts { Conflict, Schedule }
+import ./conflicts { Schedule }
 import ./contacts { Contact }
 import ./layout { Layout }
 import ./leap_file

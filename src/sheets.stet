@@ -14,7 +14,6 @@ spec fn are_grouped(groups: [List<Int>], stations: [Size], count: Int) -> Bool {
 }
 
 // For each of the network's stations, the positions of its contacts in order of `sort_key`.
-// `stations` has each contact's station.
 fn group_by_station<K: Ordered>(
   stations: [Size],
   station_count: Int,
@@ -45,7 +44,8 @@ spec fn was_listed(contact: Int) -> Bool {
     and any write_notes(at, _, _) returned _ { at == contact }
 }
 
-// Passes `add` the sheets, in the order of the network's stations.
+// Passes `add` the sheets, in the order of the network's stations. `stations` has each contact's
+// station, and the rows on a sheet are in order of `sort_key`.
 pub fn write<K: Ordered, E>(
   layout: Layout,
   stations: [Size],
