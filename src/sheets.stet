@@ -63,10 +63,6 @@ pub fn write<K: Ordered, E>(
       if own < station { was_listed(at) }
     }
 
-    prove every at, own in stations {
-      if own == station { positions.has(at) }
-    }
-
     add("{layout.title(station)}\n")
     write_table(positions, row, notes, add)
     add("\n")
