@@ -75,10 +75,14 @@ pub fn parse(
     fail Rejected { mistakes: [cut_short(file)] }
   }
 
-  var findings =
-    parse_rows(text_files.lines_of(whole_lines), definitions, leaps, purpose, file_position)
+  lines = text_files.lines_of(whole_lines)
+  var findings = parse_rows(lines, definitions, leaps, purpose, file_position)
   if is_cut_short { findings.mistakes.push(cut_short(file)) }
   if not findings.mistakes.is_empty() { fail Rejected { mistakes: findings.mistakes } }
+
+  // With no mistake, every line was read, and so the whole file is UTF-8.
+  prove every line in lines { is_utf8(line) }
+  prove whole_lines == file and is_utf8(whole_lines)
   findings.contacts
 }
 
